@@ -1,0 +1,16 @@
+# Notes
+
+## Open questions about the spec
+- **How near is "near the honest median"?** The spec gives no number. We promise half a place in the sorted honest forecasts for each faulty node, as rule 4 says.
+- **What happens when a third or more are faulty?** The spec promises nothing. The simulator still runs, says that nothing is guaranteed, and reports what broke.
+- **Must the figure be one of the honest forecasts?** We read "near the honest median" as no: it may be a whole number between two of them.
+
+## Rules that must always hold
+Rules 1 to 4 hold whenever fewer than a third of the nodes are faulty, whatever those nodes send.
+
+1. Every honest node publishes, and they all publish exactly the same whole number.
+2. The figure is never below the lowest honest forecast, or above the highest.
+3. If the honest nodes all begin with one figure, that figure wins.
+4. The figure is near the honest median: with h honest nodes and f faulty ones, at least (h − f) / 2 honest forecasts are at or below it, and at least as many are at or above it.
+5. Nobody can hold up the figure: the number of rounds is fixed by the number of nodes.
+6. A message that misses its deadline is never used, and its sender is counted as faulty. An honest node is never counted as faulty by another.
