@@ -1,0 +1,96 @@
+import ./levels { Range }
+import ./schedule { round_count }
+
+fn honest(forecast: Level) -> Member { Member { forecast, is_faulty: false } }
+
+fn faulty(forecast: Level) -> Member { Member { forecast, is_faulty: true } }
+
+// The faulty members follow the rules, but each of their messages takes this long.
+fn run_with_delay(members: [Member], delay: Duration) -> List<Node> {
+  run(
+    members,
+    (slot, nodes) => nodes[slot.sender].message(slot.round)
+      .map(message => Packet { message, delay }),
+    (_, _) => {},
+  )
+}
+
+test "with no faults, everyone publishes the median" (first: Level, others: List<Level>) {
+  forecasts = [first] + others
+  nodes = run_with_delay(forecasts.map(forecast => honest(forecast)), 0ms)
+  expect nodes.all(node => node.figure() == forecasts.sorted()[others.size / 2])
+}
+
+test "a message at the deadline counts, and a later one is a fault" {
+  members = [honest(200), honest(210), honest(220), faulty(100)]
+  for node in run_with_delay(members, 100ms) {
+    expect node.figure() == 200
+    expect node.missed_deadline == [false, false, false, false]
+  }
+
+  for node in run_with_delay(members, 100ms + 1us) {
+    expect node.figure() == 210
+    expect node.missed_deadline == [false, false, false, true]
+  }
+}
+
+test "nobody publishes once a third have missed a deadline" {
+  nodes = run_with_delay([honest(200), honest(210), faulty(220)], 1s)
+  expect nodes.all(node => node.figure() is none)
+}
+
+test "silence doesn't add a round" {
+  var rounds = 0
+  members = [faulty(1), honest(2), honest(3), honest(4)]
+  _ = run(members, (_, _) => none, (_, _) => { rounds += 1 })
+  expect rounds == round_count(4)
+}
+
+// Levels are few, so that lies often match each other and the honest forecasts.
+type Small = Int where 0 <= it <= 6
+type Forgery = level(Small) | range(Small, Small) | pass | silence | echo
+type GroupSize = Int where 4 <= it <= 10
+
+// `echo` tells the receiver what it's saying itself, which is the best way to keep nodes apart.
+fn forged(forgery: Forgery, round: Round, receiver: Node) -> Message? {
+  match forgery {
+    :level(level) => :level(level)
+    :range(low, high) => :range(Range { low, high })
+    :pass => :pass
+    :silence => none
+    :echo => receiver.message(round)
+  }
+}
+
+test "the rules hold against any script of lies" (
+  size: GroupSize,
+  forecasts: [Small; 10],
+  traitors: [Small; 3],
+  script: [Forgery; 31],
+) {
+  members = List.filled_by(size, id => Member {
+    forecast: forecasts[id],
+    is_faulty: traitors[..(size - 1) / 3].any(traitor => traitor == id),
+  })
+
+  var turn = 0
+  nodes = run(
+    members,
+    (slot, seen) => {
+      turn += 1
+      message = try forged(script[turn % script.size], slot.round, seen[slot.receiver])
+      Packet { message, delay: 0ms }
+    },
+    (_, _) => {},
+  )
+
+  sorted = members.filter(member => not member.is_faulty).map(member => member.forecast).sorted()
+  honest_nodes = nodes.filter(node => not members[node.id].is_faulty)
+  figure = honest_nodes[0].figure() else panic("nothing was published")
+  expect honest_nodes.all(node => node.figure() == figure)
+  expect sorted[0] <= figure <= sorted[sorted.size - 1]
+
+  middle = (sorted.size - 1) / 2
+  places = (size - sorted.size + 1) / 2
+  expect sorted[middle - places] <= figure <= sorted[middle + places]
+}
