@@ -1,0 +1,45 @@
+import ./schedule { Round, Step }
+
+// Returns what the first of four nodes sends to each of them.
+fn packets(conduct: Conduct, step: Step, seed: Int = 1) -> List<Packet?> {
+  nodes = List.filled_by(4, id => Node(id, 4, 200 + 10 * id))
+  round = Round { step, leader: 0 }
+  var adversary = Adversary(Range { low: 210, high: 230 }, seed)
+  List.filled_by(
+    4,
+    receiver => adversary.forge(conduct, Slot { round, sender: 0, receiver }, nodes),
+  )
+}
+
+fn levels_sent(conduct: Conduct, step: Step, seed: Int = 1) -> List<Level> {
+  packets(conduct, step, seed).filter_map(packet => {
+    if packet?.message is some(:level(level)) { level } else { none }
+  })
+}
+
+test "each conduct sends what its name says" {
+  expect levels_sent(:honest, :forecast) == [200, 200, 200, 200]
+  expect levels_sent(:exaggerate, :forecast) == [730, 730, 730, 730]
+  expect levels_sent(:downplay, :support) == [-290, -290, -290, -290]
+  expect levels_sent(:two_faced, :suggest) == [730, -290, 730, -290]
+  expect levels_sent(:divisive, :forecast) == [730, -290, 730, -290]
+  expect levels_sent(:divisive, :vote) == [200, 210, 220, 230]
+  expect packets(:silent, :forecast).all(packet => packet is none)
+  expect packets(:exaggerate, :range)[1]?.message == :range(Range { low: 730, high: 730 })
+}
+
+test "an erratic node copies any node's level" {
+  sent = List.filled_by(20, seed => levels_sent(:erratic, :vote, seed)).flat_map(levels => levels)
+  expect Set.of(sent) == Set.of([200, 210, 220, 230])
+}
+
+test "a late node tells the truth, and is only sometimes in time" {
+  expect levels_sent(:late, :forecast) == [200, 200, 200, 200]
+  delays = List.filled_by(20, seed => packets(:late, :forecast, seed)[1]?.delay else panic("lost"))
+  expect delays.any(delay => delay <= deadline) and delays.any(delay => delay > deadline)
+}
+
+test "exaggeration doesn't overflow" {
+  widest = Range { low: Int.min_value(), high: Int.max_value() }
+  expect Adversary(widest, 1).wild == widest
+}
