@@ -60,7 +60,8 @@ fn Adversary.divisive_report(self, slot: Slot, listener: Node) -> Message {
   match slot.round.step {
     :forecast => @two_faced_report(slot)
     :range => :range(listener.range)
-    :estimate | :vote | :endorse | :suggest | :support => :level(listener.level)
+    :vote | :endorse => :pass  // A vote could complete a quorum, which would unite them.
+    :estimate | :suggest | :support => :level(listener.level)
   }
 }
 

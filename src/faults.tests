@@ -23,7 +23,8 @@ test "each conduct sends what its name says" {
   expect levels_sent(:downplay, :support) == [-290, -290, -290, -290]
   expect levels_sent(:two_faced, :suggest) == [730, -290, 730, -290]
   expect levels_sent(:divisive, :forecast) == [730, -290, 730, -290]
-  expect levels_sent(:divisive, :vote) == [200, 210, 220, 230]
+  expect levels_sent(:divisive, :suggest) == [200, 210, 220, 230]
+  expect packets(:divisive, :vote).all(packet => packet?.message == :pass)
   expect packets(:silent, :forecast).all(packet => packet is none)
   expect packets(:exaggerate, :range)[1]?.message == :range(Range { low: 730, high: 730 })
 }

@@ -1,0 +1,63 @@
+// Runs one scenario, and judges what the honest nodes published.
+import ./faults { Adversary, Conduct }
+import ./levels { Level, Range }
+import ./network { Member }
+import ./node { Node }
+import ./schedule { Round, tolerated_faults }
+
+pub data Forecaster { forecast: Level, conduct: Conduct = :honest }
+
+pub fn Forecaster.is_honest(self) -> Bool { @conduct == :honest }
+
+pub data Scenario { forecasters: List<Forecaster>, seed: Int = 1 }
+  where forecasters.any(forecaster => forecaster.is_honest())
+
+// In ascending order.
+pub fn Scenario.honest_forecasts(self) -> List<Level> {
+  @forecasters.filter(each => each.is_honest()).map(each => each.forecast).sorted()
+}
+
+pub fn Scenario.honest_range(self) -> Range {
+  forecasts = @honest_forecasts()
+  Range { low: forecasts[0], high: forecasts[forecasts.size - 1] }
+}
+
+pub fn Scenario.fault_count(self) -> Int { @forecasters.count(each => not each.is_honest()) }
+
+pub fn Scenario.is_tolerable(self) -> Bool { @fault_count() <= tolerated_faults(@forecasters.size) }
+
+// Returns the honest nodes as they are after the last round, and shows them to `watch` after each.
+pub fn Scenario.run(self, watch: fn(Round, [Node])) -> List<Node> {
+  members =
+    @forecasters.map(each => Member { forecast: each.forecast, is_faulty: not each.is_honest() })
+  var adversary = Adversary(@honest_range(), @seed)
+  all_nodes = network.run(
+    members,
+    (slot, nodes) => adversary.forge(@forecasters[slot.sender].conduct, slot, nodes),
+    (round, nodes) => watch(round, @honest_among(nodes)),
+  )
+  @honest_among(all_nodes)
+}
+
+fn Scenario.honest_among(self, nodes: [Node]) -> List<Node> {
+  nodes.filter(node => @forecasters[node.id].is_honest())
+}
+
+// All but the first of these take a third or more of the nodes to be faulty.
+pub type Outcome =
+  | agreed(Level)
+  | misled(Level)  // they agree on a figure that's outside the honest forecasts' range
+  | split          // they published different figures
+  | withheld       // some gave up, and the others don't differ
+
+pub fn judge(figures: [Level?], honest_range: Range) -> Outcome {
+  published = figures.filter_map(figure => figure)
+  figure = published.first() else return :withheld
+  if published.any(other => other != figure) { return :split }
+  if published.size < figures.size { return :withheld }
+  if honest_range.has(figure) { :agreed(figure) } else { :misled(figure) }
+}
+
+pub fn Scenario.outcome(self, honest_nodes: [Node]) -> Outcome {
+  judge(honest_nodes.map(node => node.figure()), @honest_range())
+}

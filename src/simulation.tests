@@ -1,0 +1,55 @@
+fn outcome_of(scenario: Scenario) -> Outcome {
+  scenario.outcome(scenario.run((_, _) => {}))
+}
+
+// The faulty nodes come first, so that they are the first to lead.
+fn attacked(forecasts: [Level], conducts: [Conduct], seed: Int = 1) -> Scenario {
+  faulty = conducts.map(conduct => Forecaster { forecast: 999, conduct })
+  Scenario { forecasters: faulty + forecasts.map(forecast => Forecaster { forecast }), seed }
+}
+
+test "each way to end is told apart" {
+  range = Range { low: 200, high: 210 }
+  expect judge([200, 200], range) == :agreed(200)
+  expect judge([210, 210], range) == :agreed(210)
+  expect judge([211, 211], range) == :misled(211)
+  expect judge([199, 199], range) == :misled(199)
+  expect judge([200, 201], range) == :split
+  expect judge([200, none, 201], range) == :split
+  expect judge([200, none], range) == :withheld
+  expect judge([none, none], range) == :withheld
+}
+
+test "any two faults among seven nodes move the figure by one place at most" {
+  scenario = attacked([180, 195, 205, 210, 240], [each(Conduct.all[1..]), each(Conduct.all[1..])])
+  expect outcome_of(scenario) is :agreed(figure) and 195 <= figure <= 210
+}
+
+test "a figure that all honest nodes begin with wins" (
+  figure: Level,
+  conducts: [Conduct; 3],
+  seed: Int,
+) {
+  faults = conducts.filter(conduct => conduct != :honest)
+  expect outcome_of(attacked(List.filled(7, figure), faults, seed)) == :agreed(figure)
+}
+
+test "the last leader settles it when all the others are faulty" {
+  scenario = attacked([180, 195, 205, 210, 240], [:divisive, :divisive])
+  var last_leader_of_a_split = -1
+  nodes = scenario.run((round, seen) => {
+    if round.step == :vote and seen.any(node => node.level != seen[0].level) {
+      last_leader_of_a_split = round.leader
+    }
+  })
+
+  expect last_leader_of_a_split == 2
+  expect scenario.outcome(nodes) is :agreed(_)
+}
+
+test "with a third or more faulty, each guarantee can break" {
+  expect outcome_of(attacked([200, 220], [:divisive])) == :split
+  expect outcome_of(attacked([200, 220], [:two_faced])) == :withheld
+  expect outcome_of(attacked([200, 220], [:silent])) == :withheld
+  expect outcome_of(attacked([200], [:exaggerate, :exaggerate, :exaggerate])) == :misled(700)
+}
