@@ -53,3 +53,7 @@ test "with a third or more faulty, each guarantee can break" {
   expect outcome_of(attacked([200, 220], [:silent])) == :withheld
   expect outcome_of(attacked([200], [:exaggerate, :exaggerate, :exaggerate])) == :misled(700)
 }
+
+test "a forecaster reads back from its text" (forecaster: Forecaster) {
+  expect Forecaster.read("{forecaster}") == forecaster
+}

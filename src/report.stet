@@ -1,0 +1,82 @@
+// The text that the command prints. People number the nodes from 1.
+import unicode
+import ./levels { Level, median }
+import ./node { Node }
+import ./rank { promised_ranks, rank_among, span }
+import ./schedule { round_count, tolerated_faults }
+import ./simulation { Outcome, Scenario }
+
+pub fn of_run(scenario: Scenario, honest_nodes: [Node]) -> Text {
+  sections = [
+    heading(scenario),
+    node_table(scenario, honest_nodes),
+    verdict(scenario, scenario.outcome(honest_nodes)) + honest_summary(scenario),
+  ]
+  sections.join("\n")
+}
+
+fn heading(scenario: Scenario) -> Text {
+  node_count = scenario.forecasters.size
+  nodes = node_count.with_noun("node", "nodes")
+  faults = "{scenario.fault_count()} faulty ({tolerated_faults(node_count)} tolerated)"
+  warning = if scenario.is_tolerable() {
+    ""
+  } else {
+    "A third or more are faulty, so nothing is guaranteed.\n"
+  }
+
+  "{nodes}, {faults}, {round_count(node_count)} rounds\n{warning}"
+}
+
+fn node_table(scenario: Scenario, honest_nodes: [Node]) -> Text {
+  var rows: List<List<Text>> = [["node", "forecast", "conduct", "publishes"]]
+  for id, forecaster in scenario.forecasters {
+    var row: List<Text> = ["{id + 1}", "{forecaster.forecast}", forecaster.conduct.word]
+    if honest_nodes.first_where(node => node.id == id) is some(node) {
+      row.push(if node.figure() is some(figure) { "{figure}" } else { "nothing" })
+    } else {
+      row.push("-")
+    }
+
+    witnesses = honest_nodes.count(node => node.missed_deadline[id])
+    if witnesses > 0 {
+      row.push("missed a deadline at {witnesses.with_noun("honest node", "honest nodes")}")
+    }
+
+    rows.push(row)
+  }
+
+  unicode.format_table(rows, [:right, :right, :left, :right])
+}
+
+fn verdict(scenario: Scenario, outcome: Outcome) -> Text {
+  match outcome {
+    :agreed(figure) => field("Figure", "{figure} cm, from every honest node")
+      + field("Rank", rank_of(figure, scenario))
+    :misled(figure) => field("Figure", "{figure} cm, which is outside the honest forecasts' range")
+      + field("Rank", rank_of(figure, scenario))
+    :split => field("Figure", "none, since the honest nodes disagree")
+    :withheld => field("Figure", "none, since an honest node saw too many faults and gave up")
+  }
+}
+
+fn rank_of(figure: Level, scenario: Scenario) -> Text {
+  forecasts = scenario.honest_forecasts()
+  rank_among(forecasts, figure).describe(forecasts.size)
+}
+
+fn honest_summary(scenario: Scenario) -> Text {
+  forecasts = scenario.honest_forecasts()
+  middle = median(forecasts) else panic("a scenario has an honest node")
+  var summary = field("Honest forecasts", forecasts.map(level => "{level}").join(" "))
+    + field("Honest median", "{middle} cm")
+  if scenario.is_tolerable() {
+    (first, last) = promised_ranks(forecasts.size, scenario.fault_count())
+    levels = span(forecasts[first - 1], forecasts[last - 1])
+    summary += field("Guaranteed", "{levels} cm (rank {span(first, last)})")
+  }
+
+  summary
+}
+
+fn field(label: Str, value: Str) -> Text { "{"{label}:".pad_end(18)}{value}\n" }
