@@ -3,6 +3,7 @@ import cli
 import io
 import ./report
 import ./simulation { Forecaster, Scenario }
+import ./timeline { Timeline }
 
 // Simulates forecast nodes that agree on one water level, although some of them lie.
 // A node is a forecast in whole centimeters, as in 210. To make it faulty, add a conduct, as in
@@ -15,6 +16,7 @@ type Forecasters = List<Forecaster>
 
 data RunOptions {
   seed: Int = 1,  // decides what late and erratic nodes do
+  rounds: Bool,   // show what each honest node made of each round
 }
 
 Command is cli.Cli
@@ -23,15 +25,20 @@ RunOptions is cli.Cli
 // What to print, and whether the honest nodes agreed on a figure within their forecasts' range.
 data Answer { text: Text, is_success: Bool }
 
-fn run(scenario: Scenario) -> Answer {
-  nodes = scenario.run((_, _) => {})
-  Answer { text: report.of_run(scenario, nodes), is_success: scenario.outcome(nodes) is :agreed(_) }
+fn run(scenario: Scenario, shows_rounds: Bool) -> Answer {
+  var timeline = Timeline.new()
+  nodes = scenario.run((round, seen) => if shows_rounds { timeline.record(round, seen) })
+  rounds = if shows_rounds { "{timeline.text()}\n" } else { "" }
+  Answer {
+    text: rounds + report.of_run(scenario, nodes),
+    is_success: scenario.outcome(nodes) is :agreed(_),
+  }
 }
 
 fn main() -> u8 {
   command = cli.read<Command>("surge") catch e { return cli.report(e) }
   answer = match command {
-    :run(forecasters, options) => run(Scenario { forecasters, seed: options.seed })
+    :run(forecasters, options) => run(Scenario { forecasters, seed: options.seed }, options.rounds)
   }
 
   io.write_stdout(answer.text) catch e { return io.report(3, "surge: output was lost: {e}") }

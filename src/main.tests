@@ -71,3 +71,27 @@ test "the help names every fault" with scenarios {
     for conduct in Conduct.all { expect conduct == :honest or help.contains(conduct.word) }
   })
 }
+
+test "--rounds shows a faulty leader keeping nodes apart, and an honest one uniting them"
+    with scenarios {
+  rounds = """
+    round  leader  they send     each then has       node 2    node 3    node 4
+        1          forecasts     an estimate         195       205       195
+        2          estimates     a range             195..195  195..205  195..195
+        3          ranges        a tie-breaker       195       195       195
+        4       1  votes         a level to endorse  -         -         -
+        5       1  endorsements  a level             195       205       195
+        6       1  a suggestion  a level to support  195       205       195
+        7       1  support       a level             195       205       195
+        8       2  votes         a level to endorse  -         -         -
+        9       2  endorsements  a level             195       205       195
+       10       2  a suggestion  a level to support  195       195       195
+       11       2  support       a level             195       195       195
+    """
+  with_tool(() => {
+    report = run_command("run 0:divisive 195 205 240").stdout
+    expect run_command("run --rounds 0:divisive 195 205 240").stdout == "{rounds}\n\n{report}"
+    expect run_command("run --rounds 200").stdout.contains("200 locked")
+    expect run_command("run --rounds 200 0:silent").stdout.contains("an estimate         gave up")
+  })
+}
