@@ -1,6 +1,7 @@
 // The command line. This is the only module that uses ports.
 import cli
 import io
+import ./attacks { Forecasts }
 import ./report
 import ./simulation { Forecaster, Scenario }
 import ./timeline { Timeline }
@@ -10,6 +11,8 @@ import ./timeline { Timeline }
 // 210:two-faced. Those are exaggerate, downplay, two-faced, divisive, erratic, late and silent.
 type Command =
   | run(nodes: Forecasters, RunOptions)  // run these nodes, which lead in this order
+  // add faulty nodes of each kind to these honest ones
+  | attack(forecasts: Forecasts, AttackOptions)
 
 type Forecasters = List<Forecaster>
   where it.any(forecaster => forecaster.is_honest()), "needs at least one honest node"
@@ -19,7 +22,12 @@ data RunOptions {
   rounds: Bool,   // show what each honest node made of each round
 }
 
+data AttackOptions {
+  seed: Int = 1,  // decides what late and erratic nodes do
+}
+
 Command is cli.Cli
+AttackOptions is cli.Cli
 RunOptions is cli.Cli
 
 // What to print, and whether the honest nodes agreed on a figure within their forecasts' range.
@@ -35,10 +43,15 @@ fn run(scenario: Scenario, shows_rounds: Bool) -> Answer {
   }
 }
 
+fn attack(forecasts: Forecasts, seed: Int) -> Answer {
+  Answer { text: report.of_attacks(attacks.try_all(forecasts, seed)), is_success: true }
+}
+
 fn main() -> u8 {
   command = cli.read<Command>("surge") catch e { return cli.report(e) }
   answer = match command {
     :run(forecasters, options) => run(Scenario { forecasters, seed: options.seed }, options.rounds)
+    :attack(forecasts, options) => attack(forecasts, options.seed)
   }
 
   io.write_stdout(answer.text) catch e { return io.report(3, "surge: output was lost: {e}") }

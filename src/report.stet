@@ -1,5 +1,6 @@
 // The text that the command prints. People number the nodes from 1.
 import unicode
+import ./attacks { Attack }
 import ./levels { Level, median }
 import ./node { Node }
 import ./rank { promised_ranks, rank_among, span }
@@ -13,6 +14,25 @@ pub fn of_run(scenario: Scenario, honest_nodes: [Node]) -> Text {
     verdict(scenario, scenario.outcome(honest_nodes)) + honest_summary(scenario),
   ]
   sections.join("\n")
+}
+
+// The attacks all have the same honest forecasts and the same number of faults.
+pub fn of_attacks(attacks: [Attack]) -> Text {
+  require attacks.size > 0
+
+  titles: List<Text> = ["conduct", "seated", "figure", "rank"]
+  rows = [titles] + attacks.map(attack => attack_row(attack))
+  sections = [
+    heading(attacks[0].scenario),
+    unicode.format_table(rows, [:left, :left, :right]),
+    honest_summary(attacks[0].scenario),
+  ]
+  sections.join("\n")
+}
+
+fn attack_row(attack: Attack) -> List<Text> {
+  :agreed(figure) = attack.outcome else panic("tolerable faults can't prevent agreement")
+  [attack.conduct.word, attack.seats.name, "{figure}", rank_of(figure, attack.scenario)]
 }
 
 fn heading(scenario: Scenario) -> Text {

@@ -26,5 +26,8 @@ expect_text out '51 to 151 cm'
 expect_exit 0 run $(seq -f '%g:divisive' 100) $(seq 201)
 expect_text out 'from every honest node'
 
+expect_exit 0 attack $(seq 101)
+expect_text out 'exaggerate  first       76  76 of 101'
+
 expect_exit 1 run 0:divisive 200 220
 expect_exit 2 run 2.5
