@@ -1,7 +1,11 @@
 // The timetable that all nodes share. It depends only on how many nodes there are.
 
 // The most faulty nodes that are still fewer than a third.
-pub fn tolerated_faults(node_count: Size) -> Size { max(node_count - 1, 0) / 3 }
+pub fn tolerated_faults(node_count: Size) -> Size {
+  claim if node_count > 0 { 3 * result < node_count <= 3 * (result + 1) }
+
+  max(node_count - 1, 0) / 3
+}
 
 // The most nodes that one can count on hearing from.
 pub fn quorum(node_count: Size) -> Size { node_count - tolerated_faults(node_count) }
