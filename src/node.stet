@@ -1,6 +1,7 @@
 // The rules that each node follows. In every round, a node sends `message` to all the nodes, itself
 // included, and at the deadline it's given what has arrived, by `hear`. It knows nothing else about
 // the others, and has no clock or network of its own.
+import ./duties { does_duty, levels_heard, notes_misses, ranges_heard }
 import ./levels { Level, Range, common_level, median, repeated, trimmed_range }
 import ./schedule { Round, quorum, tolerated_faults }
 
@@ -66,6 +67,17 @@ fn Node.suggestion(self) -> Level {
 // The inbox has a place for each node, which is none if nothing came from it by the deadline.
 pub fn Node.hear(edit self, round: Round, inbox: [Message?]) {
   require inbox.size == @missed_deadline.size, round.leader < inbox.size
+  claim @id == old @id and @missed_deadline.size == inbox.size
+  claim if not old @has_given_up {
+    notes_misses(old @missed_deadline, round, inbox, @missed_deadline)
+  }
+
+  claim if old @has_given_up
+      or @missed_deadline.count(missed => missed) > tolerated_faults(inbox.size) {
+    @has_given_up
+  } else {
+    does_duty(old self, round, inbox, self)
+  }
 
   if @has_given_up { return }
   @count_missed_deadlines(round, inbox)
@@ -147,6 +159,8 @@ fn Node.hear_support(edit self, inbox: [Message?]) {
 
 // Here and in `ranges_in`, a message of the wrong kind for its round is ignored.
 fn levels_in(inbox: [Message?]) -> List<Level> {
+  claim result == levels_heard(inbox)
+
   var found = List<Level>()
   for message in inbox {
     if message is some(:level(level)) { found.push(level) }
@@ -156,6 +170,8 @@ fn levels_in(inbox: [Message?]) -> List<Level> {
 }
 
 fn ranges_in(inbox: [Message?]) -> List<Range> {
+  claim result == ranges_heard(inbox)
+
   var found = List<Range>()
   for message in inbox {
     if message is some(:range(range)) { found.push(range) }
