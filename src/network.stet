@@ -10,6 +10,10 @@ pub const deadline = 100ms
 // Being late is a fault, so a member that isn't faulty follows the rules and is always in time.
 pub data Member { forecast: Level, is_faulty: Bool }
 
+pub spec fn fault_count(members: [Member]) -> Int { members.count(member => member.is_faulty) }
+
+pub spec fn is_tolerable(members: [Member]) -> Bool { 3 * fault_count(members) < members.size }
+
 pub data Packet { message: Message, delay: Duration }
 
 // One direction of one link, in one round.
