@@ -14,6 +14,24 @@ pub spec fn fault_count(members: [Member]) -> Int { members.count(member => memb
 
 pub spec fn is_tolerable(members: [Member]) -> Bool { 3 * fault_count(members) < members.size }
 
+// With h honest members and f faulty ones, at least (h - f) / 2 honest forecasts are at or below
+// the level, and at least as many are at or above it.
+pub spec fn is_near_median(members: [Member], level: Level) -> Bool {
+  is_not_too_low(members, level) and is_not_too_high(members, level)
+}
+
+pub spec fn is_not_too_low(members: [Member], level: Level) -> Bool {
+  2 * members.count(member => not member.is_faulty and member.forecast <= level)
+    >= honest_lead(members)
+}
+
+pub spec fn is_not_too_high(members: [Member], level: Level) -> Bool {
+  2 * members.count(member => not member.is_faulty and member.forecast >= level)
+    >= honest_lead(members)
+}
+
+spec fn honest_lead(members: [Member]) -> Int { members.size - 2 * fault_count(members) }
+
 pub data Packet { message: Message, delay: Duration }
 
 // One direction of one link, in one round.

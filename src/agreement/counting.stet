@@ -10,6 +10,11 @@ pub spec fn honest_count<T: Exact>(members: [Member], items: [T], test: fn(T) ->
     + Int(not members[last].is_faulty and test(items[last]))
 }
 
+pub proof fn counts_members(members: [Member], test: fn(Member) -> Bool) {
+  claim honest_count(members, members, test)
+    == members.count(member => not member.is_faulty and test(member))
+}
+
 pub proof fn counts_all<T: Exact>(members: [Member], items: [T], test: fn(T) -> Bool) {
   require members.size == items.size
   require every id, member in members { member.is_faulty or test(items[id]) }
