@@ -1,7 +1,7 @@
 // The ways that the simulator has a node misbehave.
 import random
 import ./levels { Level, Range }
-import ./network { Packet, Slot, deadline }
+import ./network { Faulty, Packet, Slot, deadline }
 import ./node { Message, Node }
 
 // How far a wild report lies beyond every honest forecast, in centimeters.
@@ -19,31 +19,35 @@ pub table Conduct | word: Str {
 }
 
 // Speaks for all the faulty nodes, so that those with the same conduct collude.
-pub type Adversary { wild: Range, rng: random.Rng }
+pub type Adversary { conducts: List<Conduct>, wild: Range, rng: random.Rng }
 
-pub fn Adversary.new(honest_range: Range, seed: Int) -> Adversary {
+// There's a conduct for each node.
+pub fn Adversary.new(take conducts: List<Conduct>, honest_range: Range, seed: Int) -> Adversary {
   // At the ends of Int, the wildest level that can be sent will do.
   wild = Range {
     low: honest_range.low.saturating_sub(wild_margin),
     high: honest_range.high.saturating_add(wild_margin),
   }
 
-  Adversary { wild, rng: random.new(seed) }
+  Adversary { conducts, wild, rng: random.new(seed) }
 }
 
-pub fn Adversary.forge(edit self, conduct: Conduct, slot: Slot, nodes: [Node]) -> Packet? {
-  message = try match conduct {
-    :honest | :late => nodes[slot.sender].message(slot.round)
-    :exaggerate => some(report_of(@wild.high, slot))
-    :downplay => some(report_of(@wild.low, slot))
-    :two_faced => some(@two_faced_report(slot))
-    :divisive => some(@divisive_report(slot, nodes[slot.receiver]))
-    :erratic => some(@erratic_report(slot, nodes))
-    :silent => none
-  }
+pub Adversary is Faulty {
+  fn send(edit self, slot: Slot, nodes: [Node]) -> Packet? {
+    conduct = @conducts[slot.sender]
+    message = try match conduct {
+      :honest | :late => nodes[slot.sender].message(slot.round)
+      :exaggerate => some(report_of(@wild.high, slot))
+      :downplay => some(report_of(@wild.low, slot))
+      :two_faced => some(@two_faced_report(slot))
+      :divisive => some(@divisive_report(slot, nodes[slot.receiver]))
+      :erratic => some(@erratic_report(slot, nodes))
+      :silent => none
+    }
 
-  delay_ms = if conduct == :late { @rng.between(1, 2 * deadline.ms()) } else { 0 }
-  Packet { message, delay: Duration.from_ms(delay_ms) }
+    delay_ms = if conduct == :late { @rng.between(1, 2 * deadline.ms()) } else { 0 }
+    Packet { message, delay: Duration.from_ms(delay_ms) }
+  }
 }
 
 // Puts a level in the kind of message that the round calls for.

@@ -4,11 +4,8 @@ import ./schedule { Round, Step }
 fn packets(conduct: Conduct, step: Step, seed: Int = 1) -> List<Packet?> {
   nodes = List.filled_by(4, id => Node(id, 4, 200 + 10 * id))
   round = Round { step, leader: 0 }
-  var adversary = Adversary(Range { low: 210, high: 230 }, seed)
-  List.filled_by(
-    4,
-    receiver => adversary.forge(conduct, Slot { round, sender: 0, receiver }, nodes),
-  )
+  var adversary = Adversary([conduct], Range { low: 210, high: 230 }, seed)
+  List.filled_by(4, receiver => adversary.send(Slot { round, sender: 0, receiver }, nodes))
 }
 
 fn levels_sent(conduct: Conduct, step: Step, seed: Int = 1) -> List<Level> {
@@ -42,5 +39,5 @@ test "a late node tells the truth, and is only sometimes in time" {
 
 test "exaggeration doesn't overflow" {
   widest = Range { low: Int.min_value(), high: Int.max_value() }
-  expect Adversary(widest, 1).wild == widest
+  expect Adversary([], widest, 1).wild == widest
 }

@@ -1,5 +1,7 @@
 // A simulated network that takes a group of nodes through the schedule. It links every node to
 // every other, and a node always knows who sent a message.
+import ./agreement/exchange { Exchange, has_listened, is_delivered, suspects_are_faulty, tolerated }
+import ./agreement/progress { is_on_track, stays_on_track }
 import ./levels { Level }
 import ./node { Message, Node }
 import ./schedule { Round, first_round }
@@ -37,51 +39,83 @@ pub data Packet { message: Message, delay: Duration }
 // One direction of one link, in one round.
 pub data Slot { round: Round, sender: Size, receiver: Size }
 
-// Returns the nodes as they are after the last round, and shows them to `watch` after each round.
-//
-// `forge` decides what a faulty member sends in a slot, if anything. It sees the whole state of
-// every node, so it knows what the honest ones are sending before it has to choose. Faulty members
-// have a Node too, which says what they would send if they followed the rules.
-pub fn run(
-  members: [Member],
-  forge: fn(Slot, [Node]) -> Packet?,
-  watch: fn(Round, [Node]),
-) -> List<Node> {
-  require members.size > 0
-
-  var nodes = List.filled_by(members.size, id => Node(id, members.size, members[id].forecast))
-  var round = first_round
-  while round.is_scheduled(members.size) {
-    nodes = play_round(members, round, nodes, forge)
-    watch(round, nodes)
-    round = round.next()
-  }
-
-  nodes
+// Decides what a faulty member sends in a slot, if anything. It sees the whole state of every node,
+// so it knows what the honest ones are sending before it has to choose. It's a port so that the
+// proofs cover every provider, and not just the faults that this program simulates.
+pub port Faulty {
+  send(slot: Slot, nodes: [Node]) -> Packet?
 }
 
-fn play_round(
-  members: [Member],
-  round: Round,
-  nodes: [Node],
-  forge: fn(Slot, [Node]) -> Packet?,
-) -> List<Node> {
-  messages = nodes.map(node => node.message(round))
+// Faulty members have a Node too, which says what they would send if they followed the rules.
+pub type Network {
+  pub readonly members: List<Member>,
+  pub readonly nodes: List<Node>,
+  pub readonly next_round: Round,
+}
+  claim @nodes.size == @members.size > 0
+  claim every id, node in @nodes { node.id == id and node.missed_deadline.size == @members.size }
+  claim @next_round.leader <= tolerated(@members)
+    or (@next_round.step == :vote and @next_round.leader == tolerated(@members) + 1)
+  claim if is_tolerable(@members) { is_on_track(@members, @next_round, @nodes) }
+
+pub fn Network.new(members: [Member]) -> Network {
+  require members.size > 0
+  claim result.members == members and result.next_round == first_round
+
+  nodes = List.filled_by(members.size, id => Node(id, members.size, members[id].forecast))
+  Network { members, nodes, next_round: first_round }
+}
+
+pub fn Network.is_finished(self) -> Bool { not @next_round.is_scheduled(@members.size) }
+
+pub fn Network.play_round(edit self) {
+  require not @is_finished()
+  claim @members == old @members and @next_round == (old @next_round).next()
+
+  round = @next_round
+  messages = @nodes.map(node => node.message(round))
   var after = List<Node>()
-  for receiver, node in nodes {
+  spec var inboxes = List<List<Message?>>()
+  for receiver, node in @nodes {
+    invariant after.size == inboxes.size == receiver
+    invariant every id, done in after {
+      done.id == id and done.missed_deadline.size == @members.size
+    }
+
+    invariant every id in 0..receiver {
+      if is_tolerable(@members) and not @members[id].is_faulty {
+        has_listened(@members, round, @nodes, id, inboxes[id], after[id])
+      }
+    }
+
     var inbox = copy messages
-    for sender, member in members {
+    for sender, member in @members {
+      invariant is_delivered(@members, round, @nodes, inbox)
+
       if member.is_faulty {
-        inbox[sender] = in_time(forge(Slot { round, sender, receiver }, nodes))
+        inbox[sender] = in_time(Faulty.send(Slot { round, sender, receiver }, @nodes))
       }
     }
 
     var listener = node
     listener.hear(round, inbox)
+    proof if is_tolerable(@members) and not @members[receiver].is_faulty {
+      suspects_are_faulty(@members, round, @nodes, inbox, node, listener)
+    }
+
+    spec inboxes += [inbox]
     after.push(listener)
   }
 
-  after
+  proof if is_tolerable(@members) {
+    stays_on_track(
+      Exchange { members: @members, round, before: @nodes, inboxes, after },
+      round.next(),
+    )
+  }
+
+  @nodes = after
+  @next_round = round.next()
 }
 
 // A late message is dropped, and never turns up in a later round.

@@ -5,14 +5,23 @@ fn honest(forecast: Level) -> Member { Member { forecast, is_faulty: false } }
 
 fn faulty(forecast: Level) -> Member { Member { forecast, is_faulty: true } }
 
+fn run(members: [Member]) -> List<Node> {
+  var group = Network(members)
+  while not group.is_finished() { group.play_round() }
+  group.nodes
+}
+
 // The faulty members follow the rules, but each of their messages takes this long.
+type Slow { delay: Duration }
+
+Slow is Faulty {
+  fn send(self, slot: Slot, nodes: [Node]) -> Packet? {
+    Packet { message: try nodes[slot.sender].message(slot.round), delay: @delay }
+  }
+}
+
 fn run_with_delay(members: [Member], delay: Duration) -> List<Node> {
-  run(
-    members,
-    (slot, nodes) => nodes[slot.sender].message(slot.round)
-      .map(message => Packet { message, delay }),
-    (_, _) => {},
-  )
+  with Faulty = Slow { delay } { run(members) }
 }
 
 test "with no faults, everyone publishes the median" (first: Level, others: List<Level>) {
@@ -39,10 +48,15 @@ test "nobody publishes once a third have missed a deadline" {
   expect nodes.all(node => node.figure() is none)
 }
 
-test "silence doesn't add a round" {
+test "silence doesn't add a round" with Faulty = Slow { delay: 1h } {
   var rounds = 0
   members = [faulty(1), honest(2), honest(3), honest(4)]
-  _ = run(members, (_, _) => none, (_, _) => { rounds += 1 })
+  var group = Network(members)
+  while not group.is_finished() {
+    group.play_round()
+    rounds += 1
+  }
+
   expect rounds == round_count(4)
 }
 
@@ -62,6 +76,16 @@ fn forged(forgery: Forgery, round: Round, receiver: Node) -> Message? {
   }
 }
 
+type Scripted { script: [Forgery; 31], turn: Size = 0 }
+
+Scripted is Faulty {
+  fn send(edit self, slot: Slot, nodes: [Node]) -> Packet? {
+    @turn += 1
+    message = try forged(@script[@turn % @script.size], slot.round, nodes[slot.receiver])
+    Packet { message, delay: 0ms }
+  }
+}
+
 test "the rules hold against any script of lies" (
   size: GroupSize,
   forecasts: [Small; 10],
@@ -73,16 +97,7 @@ test "the rules hold against any script of lies" (
     is_faulty: traitors[..(size - 1) / 3].any(traitor => traitor == id),
   })
 
-  var turn = 0
-  nodes = run(
-    members,
-    (slot, seen) => {
-      turn += 1
-      message = try forged(script[turn % script.size], slot.round, seen[slot.receiver])
-      Packet { message, delay: 0ms }
-    },
-    (_, _) => {},
-  )
+  nodes = with Faulty = Scripted { script } { run(members) }
 
   sorted = members.filter(member => not member.is_faulty).map(member => member.forecast).sorted()
   honest_nodes = nodes.filter(node => not members[node.id].is_faulty)

@@ -1,7 +1,7 @@
 // Runs one scenario, and judges what the honest nodes published.
 import ./faults { Adversary, Conduct }
 import ./levels { Level, Range }
-import ./network { Member }
+import ./network { Faulty, Member, Network }
 import ./node { Node }
 import ./schedule { Round, tolerated_faults }
 
@@ -47,13 +47,15 @@ pub fn Scenario.is_tolerable(self) -> Bool { @fault_count() <= tolerated_faults(
 pub fn Scenario.run(self, watch: fn(Round, [Node])) -> List<Node> {
   members =
     @forecasters.map(each => Member { forecast: each.forecast, is_faulty: not each.is_honest() })
-  var adversary = Adversary(@honest_range(), @seed)
-  all_nodes = network.run(
-    members,
-    (slot, nodes) => adversary.forge(@forecasters[slot.sender].conduct, slot, nodes),
-    (round, nodes) => watch(round, @honest_among(nodes)),
-  )
-  @honest_among(all_nodes)
+  var adversary = Adversary(@forecasters.map(each => each.conduct), @honest_range(), @seed)
+  var group = Network(members)
+  while not group.is_finished() {
+    round = group.next_round
+    with Faulty = edit adversary { group.play_round() }
+    watch(round, @honest_among(group.nodes))
+  }
+
+  @honest_among(group.nodes)
 }
 
 fn Scenario.honest_among(self, nodes: [Node]) -> List<Node> {

@@ -55,12 +55,24 @@ pub spec fn Exchange.is_lawful(self) -> Bool {
     and are_intact(@members, @before)
     and @inboxes.size == @after.size == @members.size
     and every id, member in @members {
-      member.is_faulty
-        or (is_delivered(@members, @round, @before, @inboxes[id])
-          and @after[id].id == id
-          and suspects_only_faulty(@members, @after[id])
-          and does_duty(@before[id], @round, @inboxes[id], @after[id]))
+      member.is_faulty or has_listened(@members, @round, @before, id, @inboxes[id], @after[id])
     }
+}
+
+pub spec fn has_listened(
+  members: [Member],
+  round: Round,
+  nodes: [Node],
+  id: Int,
+  inbox: [Message?],
+  after: Node,
+) -> Bool {
+  require 0 <= id < nodes.size, round.leader < members.size
+
+  is_delivered(members, round, nodes, inbox)
+    and after.id == id
+    and suspects_only_faulty(members, after)
+    and does_duty(nodes[id], round, inbox, after)
 }
 
 // Honest nodes are never late, so an honest node never sees too many missed deadlines.
