@@ -4,7 +4,7 @@ import ./agreement/exchange { Exchange, has_listened, is_delivered, suspects_are
 import ./agreement/progress { is_on_track, stays_on_track }
 import ./levels { Level }
 import ./node { Message, Node }
-import ./schedule { Round, first_round }
+import ./schedule { Round, first_round, round_count }
 
 // How long after the start of a round a message may arrive.
 pub const deadline = 100ms
@@ -56,21 +56,27 @@ pub type Network {
   claim every id, node in @nodes { node.id == id and node.missed_deadline.size == @members.size }
   claim @next_round.leader <= tolerated(@members)
     or (@next_round.step == :vote and @next_round.leader == tolerated(@members) + 1)
+  claim if @next_round.step is :forecast | :estimate | :range { @next_round.leader == 0 }
   claim if is_tolerable(@members) { is_on_track(@members, @next_round, @nodes) }
 
 pub fn Network.new(members: [Member]) -> Network {
   require members.size > 0
-  claim result.members == members and result.next_round == first_round
+  claim result.members == members and result.next_round.position() == 0
 
   nodes = List.filled_by(members.size, id => Node(id, members.size, members[id].forecast))
   Network { members, nodes, next_round: first_round }
 }
 
-pub fn Network.is_finished(self) -> Bool { not @next_round.is_scheduled(@members.size) }
+pub fn Network.is_finished(self) -> Bool {
+  claim result == (@next_round.position() == round_count(@members.size))
+
+  not @next_round.is_scheduled(@members.size)
+}
 
 pub fn Network.play_round(edit self) {
   require not @is_finished()
   claim @members == old @members and @next_round == (old @next_round).next()
+  claim @next_round.position() == (old @next_round).position() + 1
 
   round = @next_round
   messages = @nodes.map(node => node.message(round))
@@ -120,6 +126,8 @@ pub fn Network.play_round(edit self) {
 
 // A late message is dropped, and never turns up in a later round.
 fn in_time(sent: Packet?) -> Message? {
+  claim (result is none) == (sent is none or (sent is some(late) and late.delay > deadline))
+
   packet = try sent
   if packet.delay <= deadline { packet.message } else { none }
 }

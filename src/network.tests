@@ -1,5 +1,4 @@
 import ./levels { Range }
-import ./schedule { round_count }
 
 fn honest(forecast: Level) -> Member { Member { forecast, is_faulty: false } }
 

@@ -67,6 +67,8 @@ fn Node.suggestion(self) -> Level {
 // The inbox has a place for each node, which is none if nothing came from it by the deadline.
 pub fn Node.hear(edit self, round: Round, inbox: [Message?]) {
   require inbox.size == @missed_deadline.size, round.leader < inbox.size
+  claim never panics
+  claim terminates
   claim @id == old @id and @missed_deadline.size == inbox.size
   claim if not old @has_given_up {
     notes_misses(old @missed_deadline, round, inbox, @missed_deadline)

@@ -18,6 +18,9 @@ pub data Round { step: Step, leader: Size }
 
 pub const first_round = Round { step: :forecast, leader: 0 }
 
+// How many rounds come before this one.
+pub spec fn Round.position(self) -> Int { 4 * @leader + Int(@step) }
+
 pub fn Round.next(self) -> Round {
   match @step {
     :forecast => Round { ..self, step: :estimate }
