@@ -28,6 +28,7 @@ pub proof fn figure_is_in_honest_range(group: Network, id: Int) {
     and group.members.any(member => not member.is_faulty and member.forecast <= figure)
     and group.members.any(member => not member.is_faulty and member.forecast >= figure)
 
+  // Honest members outnumber faulty ones, so "near" leaves an honest forecast on each side.
   figure_is_near_median(group, id)
 }
 
@@ -36,6 +37,7 @@ pub proof fn shared_forecast_wins(group: Network, id: Int, forecast: Level) {
   require every member in group.members { member.is_faulty or member.forecast == forecast }
   claim group.nodes[id].figure() == forecast
 
+  // The honest range has only that one level in it.
   figure_is_in_honest_range(group, id)
 }
 

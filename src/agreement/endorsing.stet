@@ -222,6 +222,7 @@ proof fn holders_stay(exchange: Exchange, id: Int) {
       one_level_can_win(members, before, winner, after[other].level)
     }
 
+    // So the winner has lost no holders, and one of them shows that it's near the median.
     counts_at_most(
       members,
       before,
@@ -240,9 +241,13 @@ proof fn lock_is_seen(exchange: Exchange, a: Int, b: Int) {
   claim exchange.after[b].backing != :unbacked, exchange.after[b].level == exchange.after[a].level
 
   Exchange { members, before, inboxes, after, .. } = exchange
+
+  // The two nodes heard the same honest endorsements.
   hears_endorsements(exchange, a, after[a].level)
   hears_endorsements(exchange, b, after[a].level)
   prove times_heard(inboxes[b], after[a].level) > tolerated(members)
+
+  // Each follows a level that could have won the vote, and only one can.
   follows_the_winner(exchange, a)
   follows_the_winner(exchange, b)
   one_level_can_win(members, before, after[a].level, after[b].level)

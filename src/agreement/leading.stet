@@ -37,6 +37,8 @@ pub proof fn any_suggestion_is_checked(exchange: Exchange) {
   claim support_is_justified(exchange.members, exchange.after)
 
   Exchange { members, after, .. } = exchange
+
+  // A node supports its own level, or one that's between two levels near the median.
   prove every id, member in members {
     if not member.is_faulty and after[id].supports is some(level) { is_near_median(members, level) }
   } by {
@@ -66,6 +68,7 @@ pub proof fn honest_suggestion_is_carried(exchange: Exchange) {
   }
 
   if before[round.leader].backing == :unbacked {
+    // A tie-breaker is supported by those whose ranges have it.
     counts_at_most(
       members,
       before,
@@ -74,6 +77,7 @@ pub proof fn honest_suggestion_is_carried(exchange: Exchange) {
       node => node.supports == suggested,
     )
   } else {
+    // An endorsed level is supported by those who hold it.
     counts_at_most(
       members,
       before,
@@ -139,5 +143,7 @@ proof fn moves_only_with_support(exchange: Exchange, id: Int) {
     level => level == taken,
     node => node.supports == taken,
   )
+
+  // The faulty nodes alone are too few.
   counts_someone(members, before, node => node.supports == taken)
 }
