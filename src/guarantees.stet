@@ -18,8 +18,6 @@ pub proof fn all_publish_one_figure(group: Network, a: Int, b: Int) {
 pub proof fn figure_is_near_median(group: Network, id: Int) {
   require is_tolerable(group.members), group.is_finished(), is_honest(group.members, id)
   claim group.nodes[id].figure() is some(figure) and is_near_median(group.members, figure)
-
-  ends_in_agreement(group.members, group.next_round, group.nodes)
 }
 
 pub proof fn figure_is_in_honest_range(group: Network, id: Int) {

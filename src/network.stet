@@ -84,9 +84,6 @@ pub fn Network.play_round(edit self) {
   spec var inboxes = List<List<Message?>>()
   for receiver, node in @nodes {
     invariant after.size == inboxes.size == receiver
-    invariant every id, done in after {
-      done.id == id and done.missed_deadline.size == @members.size
-    }
 
     invariant every id in 0..receiver {
       if is_tolerable(@members) and not @members[id].is_faulty {
@@ -96,8 +93,6 @@ pub fn Network.play_round(edit self) {
 
     var inbox = copy messages
     for sender, member in @members {
-      invariant is_delivered(@members, round, @nodes, inbox)
-
       if member.is_faulty {
         inbox[sender] = in_time(Faulty.send(Slot { round, sender, receiver }, @nodes))
       }

@@ -114,7 +114,6 @@ proof fn votes_are_counted(exchange: Exchange, id: Int) {
     own = before[id].level
     hears_levels(members, before, inboxes[id], level => level == own, node => node.level == own)
     counts_all(members, before, node => node.level == own)
-    prove times_heard(inboxes[id], own) >= members.size - tolerated(members)
   }
 }
 
@@ -218,7 +217,6 @@ proof fn holders_stay(exchange: Exchange, id: Int) {
     prove every other, member in members {
       if not member.is_faulty and before[other].level == winner { after[other].level == winner }
     } by {
-      follows_the_winner(exchange, other)
       one_level_can_win(members, before, winner, after[other].level)
     }
 
@@ -245,7 +243,6 @@ proof fn lock_is_seen(exchange: Exchange, a: Int, b: Int) {
   // The two nodes heard the same honest endorsements.
   hears_endorsements(exchange, a, after[a].level)
   hears_endorsements(exchange, b, after[a].level)
-  prove times_heard(inboxes[b], after[a].level) > tolerated(members)
 
   // Each follows a level that could have won the vote, and only one can.
   follows_the_winner(exchange, a)
@@ -262,9 +259,6 @@ proof fn unanimity_locks(exchange: Exchange, id: Int) {
   Exchange { members, before, inboxes, after, .. } = exchange
   own = before[id].level
   counts_all(members, before, node => node.endorses == own)
-  counts_all(members, before, node => node.level == own)
   hears_endorsements(exchange, id, own)
-  prove times_heard(inboxes[id], own) >= members.size - tolerated(members)
   follows_the_winner(exchange, id)
-  one_level_can_win(members, before, own, after[id].level)
 }

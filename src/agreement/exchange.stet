@@ -89,8 +89,6 @@ pub proof fn suspects_are_faulty(
   require notes_misses(before.missed_deadline, round, inbox, after.missed_deadline)
   claim suspects_only_faulty(members, after)
   claim after.missed_deadline.count(missed => missed) <= fault_count(members)
-
-  only_faulty_are_marked(members, after.missed_deadline)
 }
 
 pub spec fn says(message: Message?, test: fn(Level) -> Bool) -> Bool {

@@ -41,11 +41,6 @@ pub proof fn any_suggestion_is_checked(exchange: Exchange) {
   // A node supports its own level, or one that's between two levels near the median.
   prove every id, member in members {
     if not member.is_faulty and after[id].supports is some(level) { is_near_median(members, level) }
-  } by {
-    if after[id].supports is some(supported) and after[id].range.has(supported) {
-      nearness_is_monotonic(members, after[id].range.low, supported)
-      nearness_is_monotonic(members, supported, after[id].range.high)
-    }
   }
 }
 
@@ -62,10 +57,6 @@ pub proof fn honest_suggestion_is_carried(exchange: Exchange) {
 
   Exchange { members, round, before, inboxes, after } = exchange
   suggested = suggestion_of(before[round.leader])
-  prove suggestion_of(after[round.leader]) == suggested
-  prove every id, member in members {
-    member.is_faulty or inboxes[id][round.leader] == :level(suggested)
-  }
 
   if before[round.leader].backing == :unbacked {
     // A tie-breaker is supported by those whose ranges have it.

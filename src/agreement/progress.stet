@@ -122,7 +122,5 @@ pub proof fn ends_in_agreement(members: [Member], round: Round, nodes: [Node]) {
   require round.step == :vote, round.leader == tolerated(members) + 1
   claim all_agree(members, nodes), have_estimates(members, nodes)
 
-  count_join(members[..round.leader], members[round.leader..], member => member.is_faulty)
   prove fault_count(members[..round.leader]) < round.leader
-  prove any id in 0..round.leader { not members[..round.leader][id].is_faulty }
 }

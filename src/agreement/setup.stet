@@ -79,7 +79,6 @@ proof fn estimate_is_near(exchange: Exchange, id: Int) {
   hears_levels(members, before, inboxes[id], _ => true, _ => true)
   counts_all(members, before, _ => true)
   heard = levels_heard(inboxes[id])
-  prove heard.size >= members.size - fault_count(members)
   prove is_median(heard, estimate)
 
   // At most half of what was heard is on either side, and that includes every honest forecast
@@ -99,8 +98,6 @@ proof fn estimate_is_near(exchange: Exchange, id: Int) {
     node => node.level < estimate,
   )
   prove heard.count(level => level > estimate) + heard.count(level => level <= estimate)
-    == heard.size
-  prove heard.count(level => level < estimate) + heard.count(level => level >= estimate)
     == heard.size
   two_groups_cover(members, before, node => node.level > estimate, node => node.level <= estimate)
   two_groups_cover(members, before, node => node.level < estimate, node => node.level >= estimate)
@@ -241,9 +238,7 @@ proof fn tie_breaker_is_found(exchange: Exchange, id: Int) {
     node => node.range.has(highest.low),
   )
   counts_all(members, before, node => node.range.has(highest.low))
-  prove inboxes[id][highest_start(members, before)] == :range(highest)
   range_is_heard(inboxes[id], highest_start(members, before), highest)
-  prove not after[id].has_given_up
 
   found = after[id].tie_breaker
   hears_ranges(
