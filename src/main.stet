@@ -1,4 +1,4 @@
-// The command line. This is the only module that uses ports.
+// The command line. This is the only module that reads arguments or prints.
 import cli
 import io
 import ./attacks { Forecasts }

@@ -84,7 +84,6 @@ pub fn Network.play_round(edit self) {
   spec var inboxes = List<List<Message?>>()
   for receiver, node in @nodes {
     invariant after.size == inboxes.size == receiver
-
     invariant every id in 0..receiver {
       if is_tolerable(@members) and not @members[id].is_faulty {
         has_listened(@members, round, @nodes, id, inboxes[id], after[id])

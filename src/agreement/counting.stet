@@ -85,15 +85,3 @@ pub proof fn two_groups_cover<T: Exact>(
   last = members.size - 1
   if last >= 0 { two_groups_cover(members[..last], items[..last], f, g) }
 }
-
-pub proof fn only_faulty_are_marked(members: [Member], marks: [Bool]) {
-  require members.size == marks.size
-  require every id, member in members {
-    if marks[id] { member.is_faulty }
-  }
-
-  claim marks.count(is_marked => is_marked) <= fault_count(members)
-
-  last = members.size - 1
-  if last >= 0 { only_faulty_are_marked(members[..last], marks[..last]) }
-}

@@ -217,6 +217,8 @@ proof fn holders_stay(exchange: Exchange, id: Int) {
     prove every other, member in members {
       if not member.is_faulty and before[other].level == winner { after[other].level == winner }
     } by {
+      // A holder either keeps its level, or follows one that could have won too.
+      follows_the_winner(exchange, other)
       one_level_can_win(members, before, winner, after[other].level)
     }
 

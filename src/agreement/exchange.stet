@@ -4,7 +4,7 @@ import ../levels { Level, Range }
 import ../network { Member, fault_count, is_tolerable }
 import ../node { Message, Node }
 import ../schedule { Round }
-import ./counting { honest_count, only_faulty_are_marked }
+import ./counting { honest_count }
 
 // Every honest node is still taking part, and suspects only faulty ones.
 pub spec fn are_intact(members: [Member], nodes: [Node]) -> Bool {

@@ -7,7 +7,7 @@ import ../node { Node }
 import ./counting { counts_at_most, counts_someone, honest_count }
 import ./endorsing { backing_is_sound }
 import ./exchange { Exchange, hears_levels, is_honest, tolerated }
-import ./setup { have_estimates, have_ranges, have_tie_breakers, nearness_is_monotonic }
+import ./setup { have_estimates, have_ranges, have_tie_breakers }
 
 pub spec fn support_is_justified(members: [Member], nodes: [Node]) -> Bool {
   members.size == nodes.size and every id, member in members {

@@ -46,7 +46,7 @@ pub spec fn have_tie_breakers(members: [Member], nodes: [Node]) -> Bool {
 }
 
 // So whatever lies between two levels that are near the median is near it too.
-pub proof fn nearness_is_monotonic(members: [Member], lower: Level, higher: Level) {
+proof fn nearness_is_monotonic(members: [Member], lower: Level, higher: Level) {
   require lower <= higher
   claim if is_not_too_low(members, lower) { is_not_too_low(members, higher) }
   claim if is_not_too_high(members, higher) { is_not_too_high(members, lower) }
@@ -81,8 +81,7 @@ proof fn estimate_is_near(exchange: Exchange, id: Int) {
   heard = levels_heard(inboxes[id])
   prove is_median(heard, estimate)
 
-  // At most half of what was heard is on either side, and that includes every honest forecast
-  // there.
+  // At most half of what was heard is on either side, counting every honest forecast there.
   hears_levels(
     members,
     before,
