@@ -22,6 +22,6 @@ Rules 1 to 4 hold whenever fewer than a third of the nodes are faulty, whatever 
 - A node that missed one deadline stays counted as a fault, but its later messages are still heard.
 - A message of the wrong kind for its round is ignored, and isn't a missed deadline.
 - A node also gives up, and publishes nothing, if the first three rounds leave it with no estimate, range or tie-breaker. That takes a third or more to be faulty.
-- Every node with a conduct counts as faulty, even a late one that happened to be in time. Only a late or an erratic node's own forecast has any effect.
+- Every node with a conduct counts as faulty, even a late one that happened to be in time. A faulty node's own forecast only matters if that node is late, or if an erratic node copies it.
 - `run` needs at least one honest node. `attack` needs at least three forecasts, and gives its faulty nodes the highest of them as their own.
 - Ranks count from 1 at the lowest honest forecast. A figure that ties with several shows all of their ranks.
