@@ -33,7 +33,8 @@ RunOptions is cli.Cli
 // What to print, and whether the honest nodes agreed on a figure within their forecasts' range.
 data Answer { text: Text, is_success: Bool }
 
-fn run(scenario: Scenario, shows_rounds: Bool) -> Answer {
+// Neither command can read a clock or the machine's random numbers, so its answer always repeats.
+fn run(scenario: Scenario, shows_rounds: Bool) -> Answer uses nothing {
   var timeline = Timeline.new()
   nodes = scenario.run((round, seen) => if shows_rounds { timeline.record(round, seen) })
   rounds = if shows_rounds { "{timeline.text()}\n" } else { "" }
@@ -43,7 +44,7 @@ fn run(scenario: Scenario, shows_rounds: Bool) -> Answer {
   }
 }
 
-fn attack(forecasts: Forecasts, seed: Int) -> Answer {
+fn attack(forecasts: Forecasts, seed: Int) -> Answer uses nothing {
   Answer { text: report.of_attacks(attacks.try_all(forecasts, seed)), is_success: true }
 }
 

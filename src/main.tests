@@ -126,3 +126,54 @@ test "an attack shows the figure's rank under each kind of fault" with scenarios
     expect run_command("attack 180 195").exit_code == 2
   })
 }
+
+// Returns the lines of a successful command's output that have this text in them.
+fn lines_with(text: Str, command: Str) -> List<Text> {
+  result = run_command(command)
+  expect result.exit_code == 0 and result.stderr == ""
+  result.stdout.lines().filter(line => line.contains(text)).map(line => "{line}")
+}
+
+test "a seed decides what late and erratic nodes do, and repeats it" with scenarios {
+  (command, watched) = each(
+    ("run --rounds 0:late 195 205 240", "an estimate"),
+    ("run --rounds 0:erratic 195 205 240", "an estimate"),
+    ("attack 195 205 210 240", "late"),
+    ("attack 195 205 210 240", "erratic"),
+  )
+  with_tool(() => {
+    var variants = Set<List<Text>>()
+    for seed in 1..=12 {
+      seeded = "{command} --seed {seed}"
+      expect run_command(seeded) == run_command(seeded)
+      variants.add(lines_with(watched, seeded))
+    }
+
+    expect variants.size > 1
+    expect run_command(command) == run_command("{command} --seed 1")
+  })
+}
+
+test "a seed changes nothing for the other conducts" with scenarios {
+  conduct = each(Conduct.all.filter(conduct => conduct is not :late | :erratic))
+  command = "run --rounds 0:{conduct.word} 195 205 240"
+  with_tool(() => {
+    for seed in 2..=6 {
+      expect run_command("{command} --seed {seed}") == run_command(command)
+    }
+  })
+}
+
+test "a seed is any 64-bit integer" with scenarios {
+  command = each("run 0:late 0:erratic 1 2 3 4 5", "attack 1 2 3")
+  with_tool(() => {
+    for seed in [Int.min_value(), -1, 0, Int.max_value()] {
+      expect run_command("{command} --seed {seed}").exit_code == 0
+    }
+
+    expect run_command("{command} --seed 1.5")
+      == CommandResult { exit_code: 2, stderr: "surge: --seed has to be an integer (see --help)\n" }
+    expect run_command("{command} --seed 9223372036854775808")
+      == CommandResult { exit_code: 2, stderr: "surge: --seed is out of range (see --help)\n" }
+  })
+}

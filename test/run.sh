@@ -29,5 +29,17 @@ expect_text out 'from every honest node'
 expect_exit 0 attack $(seq 101)
 expect_text out 'exaggerate  first       76  76 of 101'
 
+# A seed gives the same run in another process, and the next seed gives a different one.
+unreliable="$(seq -f '%g:late' 5) $(seq -f '%g:erratic' 5) $(seq 21)"
+expect_exit 0 run --rounds --seed 7 $unreliable
+mv out first
+expect_exit 0 run --rounds --seed 7 $unreliable
+cmp first out
+expect_exit 0 run --rounds --seed 8 $unreliable
+if cmp -s first out; then
+  echo "expected seeds 7 and 8 to give different runs"
+  exit 1
+fi
+
 expect_exit 1 run 0:divisive 200 220
 expect_exit 2 run 2.5
