@@ -40,7 +40,7 @@ Guaranteed:       195 to 210 cm (rank 2 to 4)
 
 `attack` adds as many faulty nodes as can be fewer than a third, and seats them first, where they lead, and then last, where they don't. A run always repeats, and `--seed N` varies the late and erratic nodes. Time grows with the cube of the group: 1,000 nodes take about 8 seconds, and 2,000 about a minute.
 
-The exit code is 0 if the honest nodes agree on a figure within their forecasts' range, 1 if they don't, 2 for a wrong command line, and 3 if output was lost.
+The exit code is 0 if the honest nodes agree on a figure within their forecasts' range (for `attack`, under every fault), 1 if they don't, 2 for a wrong command line, and 3 if output was lost.
 
 ## How the nodes agree
 Of n nodes, t = (n − 1) / 3 may be faulty, rounded down, and n − t are a quorum. In the first three rounds, each node:

@@ -1,7 +1,7 @@
 // The command line. This is the only module that reads arguments or prints.
 import cli
 import io
-import ./attacks { Forecasts }
+import ./attacks { Attack, Forecasts }
 import ./report
 import ./simulation { Forecaster, Scenario }
 import ./timeline { Timeline }
@@ -45,7 +45,14 @@ fn run(scenario: Scenario, shows_rounds: Bool) -> Answer uses nothing {
 }
 
 fn attack(forecasts: Forecasts, seed: Int) -> Answer uses nothing {
-  Answer { text: report.of_attacks(attacks.try_all(forecasts, seed)), is_success: true }
+  answer_for_attacks(attacks.try_all(forecasts, seed))
+}
+
+fn answer_for_attacks(tried: [Attack]) -> Answer {
+  Answer {
+    text: report.of_attacks(tried),
+    is_success: tried.all(each => each.outcome is :agreed(_)),
+  }
 }
 
 fn main() -> u8 {

@@ -1,6 +1,7 @@
 // These tests run the real main on a simulated machine.
 import server/scenarios { CommandResult, run_command }
 import ./faults { Conduct }
+import ./simulation { Outcome }
 
 fn with_tool(scene: fn()) { scenarios.run(main, autostart: false, scene) }
 
@@ -125,6 +126,24 @@ test "an attack shows the figure's rank under each kind of fault" with scenarios
     expect run_command("attack 180 195 205 210 240") == CommandResult { stdout: expected }
     expect run_command("attack 180 195").exit_code == 2
   })
+}
+
+// No forecasts lead to these outcomes while the nodes follow their rules, so they're planted.
+test "an attack that breaks a guarantee is shown, and isn't a success" {
+  (outcome, cells) = each(
+    (Outcome.misled(241), "241  above all 3"),
+    (Outcome.misled(194), "194  below all 3"),
+    (Outcome.split, "none  the honest nodes disagree"),
+    (Outcome.withheld, "none  an honest node gave up"),
+  )
+  var tried = attacks.try_all([195, 205, 240], 1)
+  expect answer_for_attacks(tried).is_success
+
+  broken = each(0, 5, 13)
+  tried[broken].outcome = outcome
+  answer = answer_for_attacks(tried)
+  expect not answer.is_success
+  expect answer.text.lines()[3 + broken].ends_with(cells)
 }
 
 // Returns the lines of a successful command's output that have this text in them.

@@ -31,8 +31,14 @@ pub fn of_attacks(attacks: [Attack]) -> Text {
 }
 
 fn attack_row(attack: Attack) -> List<Text> {
-  :agreed(figure) = attack.outcome else panic("tolerable faults can't prevent agreement")
-  [attack.conduct.word, attack.seats.name, "{figure}", rank_of(figure, attack.scenario)]
+  cells: List<Text> = match attack.outcome {
+    :agreed(figure) | :misled(figure) => ["{figure}", rank_of(figure, attack.scenario)]
+    :split => ["none", "the honest nodes disagree"]
+    :withheld => ["none", "an honest node gave up"]
+  }
+
+  labels: List<Text> = [attack.conduct.word, attack.seats.name]
+  labels + cells
 }
 
 fn heading(scenario: Scenario) -> Text {
