@@ -20,6 +20,8 @@ Rules 1 to 4 hold whenever fewer than a third of the nodes are faulty, whatever 
 - The median of an even number of levels is the lower of the two in the middle.
 - A message that arrives exactly at the deadline is in time.
 - A node that missed one deadline stays counted as a fault, but its later messages are still heard.
+- Only the leader owes a suggestion, so no other node can miss that round's deadline.
+- A node that has given up stops listening, and so counts no more missed deadlines.
 - A message of the wrong kind for its round is ignored, and isn't a missed deadline.
 - A node also gives up, and publishes nothing, if the first three rounds leave it with no estimate, range or tie-breaker. That takes a third or more to be faulty.
 - Every node with a conduct counts as faulty, even a late one that happened to be in time. A faulty node's own forecast only matters if that node is late, or if an erratic node copies it.

@@ -2,6 +2,7 @@
 // every other, and a node always knows who sent a message.
 import ./agreement/exchange { Exchange, has_listened, is_delivered, suspects_are_faulty, tolerated }
 import ./agreement/progress { is_on_track, stays_on_track }
+import ./deadlines { came_in_time, is_blamed, is_heard_as, is_missed, keeps_suspects, was_asked }
 import ./levels { Level }
 import ./node { Message, Node }
 import ./schedule { Round, first_round, round_count }
@@ -78,25 +79,47 @@ pub fn Network.play_round(edit self) {
   claim @members == old @members and @next_round == (old @next_round).next()
   claim @next_round.position() == (old @next_round).position() + 1
 
+  // A late message is never used: a node changes only by hearing what came in time in this round.
+  claim before Node.hear(listener, round, inbox) {
+    round == old @next_round
+      and (old @nodes).get(listener.id) == listener
+      and came_in_time(old self, listener.id, inbox)
+  }
+
+  claim every id, node in @nodes {
+    any Node.hear(listener, _, _) returned _ { listener == node and listener.id == id }
+  }
+
+  // Its sender is counted as faulty, and so is one that sent nothing.
+  claim every Faulty.send(slot, _) returned sent {
+    if is_missed(sent) { is_blamed(slot, old @nodes, @nodes) }
+  }
+
+  // No later round clears the sender.
+  claim every id, node in old @nodes { keeps_suspects(node, @nodes[id]) }
+
   round = @next_round
   messages = @nodes.map(node => node.message(round))
   var after = List<Node>()
   spec var inboxes = List<List<Message?>>()
   for receiver, node in @nodes {
     invariant after.size == inboxes.size == receiver
+    invariant every Faulty.send(slot, _) returned sent {
+      slot.receiver < receiver and (if is_missed(sent) { is_blamed(slot, @nodes, after) })
+    }
+
+    invariant every id in 0..receiver {
+      any Node.hear(listener, _, _) returned _ { listener == after[id] and listener.id == id }
+    }
+
+    invariant every id in 0..receiver { keeps_suspects(@nodes[id], after[id]) }
     invariant every id in 0..receiver {
       if is_tolerable(@members) and not @members[id].is_faulty {
         has_listened(@members, round, @nodes, id, inboxes[id], after[id])
       }
     }
 
-    var inbox = copy messages
-    for sender, member in @members {
-      if member.is_faulty {
-        inbox[sender] = in_time(Faulty.send(Slot { round, sender, receiver }, @nodes))
-      }
-    }
-
+    inbox = @inbox_for(receiver, messages)
     var listener = node
     listener.hear(round, inbox)
     proof if is_tolerable(@members) and not @members[receiver].is_faulty {
@@ -116,6 +139,33 @@ pub fn Network.play_round(edit self) {
 
   @nodes = after
   @next_round = round.next()
+}
+
+// `messages` has what each node would send in this round if it followed the rules.
+fn Network.inbox_for(self, receiver: Size, messages: [Message?]) -> List<Message?> {
+  require messages.size == @members.size
+  proved require every id, node in @nodes { messages[id] == node.message(@next_round) }
+  claim came_in_time(self, receiver, result)
+  claim every Faulty.send(slot, _) returned _ { slot.receiver == receiver }
+
+  var inbox = copy messages
+  for sender, member in @members {
+    invariant inbox.size == messages.size
+    invariant every Faulty.send(slot, _) returned sent {
+      slot.receiver == receiver
+        and slot.round == @next_round
+        and slot.sender < sender
+        and is_heard_as(sent, inbox[slot.sender])
+    }
+
+    invariant every id in 0..sender { not @members[id].is_faulty or was_asked(id, receiver) }
+
+    if member.is_faulty {
+      inbox[sender] = in_time(Faulty.send(Slot { round: @next_round, sender, receiver }, @nodes))
+    }
+  }
+
+  inbox
 }
 
 // A late message is dropped, and never turns up in a later round.

@@ -1,4 +1,5 @@
 import ./levels { Range }
+import ./schedule { Step }
 
 fn honest(forecast: Level) -> Member { Member { forecast, is_faulty: false } }
 
@@ -39,6 +40,47 @@ test "a message at the deadline counts, and a later one is a fault" {
   for node in run_with_delay(members, 100ms + 1us) {
     expect node.figure() == 210
     expect node.missed_deadline == [false, false, false, true]
+  }
+}
+
+// The faulty members follow the rules, and only the messages in these slots are late.
+type LateIn { slots: List<Slot> }
+
+LateIn is Faulty {
+  fn send(self, slot: Slot, nodes: [Node]) -> Packet? {
+    delay = if @slots.has(slot) { 101ms } else { 0ms }
+    Packet { message: nodes[slot.sender].message(slot.round) else :pass, delay }
+  }
+}
+
+// The last of four nodes is late once, for the first.
+fn run_late_once(step: Step) -> List<Node> {
+  late = Slot { round: Round { step, leader: 0 }, sender: 3, receiver: 0 }
+  with Faulty = LateIn { slots: [late] } {
+    run([honest(200), honest(210), honest(220), faulty(100)])
+  }
+}
+
+test "one late message is held against its sender to the end, by the node that waited for it" {
+  nodes = run_late_once(each(Step.all.filter(step => step != :suggest)))
+  expect nodes[0].missed_deadline == [false, false, false, true]
+  expect nodes[1..].all(node => not node.missed_deadline.has(true))
+}
+
+test "a node that isn't leading has no deadline for a suggestion" {
+  expect run_late_once(:suggest).all(node => not node.missed_deadline.has(true))
+}
+
+test "a late forecast goes unused, and its sender's next message is still heard" {
+  var group = Network([honest(200), honest(210), honest(220), faulty(100)])
+  slots = List.filled_by(2, receiver => Slot { round: first_round, sender: 3, receiver })
+  with Faulty = LateIn { slots } {
+    group.play_round()
+    expect group.nodes.map(node => node.level) == [210, 210, 200, 200]
+
+    // Without the last node's estimate, trimming would leave just 210.
+    group.play_round()
+    expect group.nodes[0].range == Range { low: 200, high: 210 }
   }
 }
 
