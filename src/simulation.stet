@@ -1,9 +1,9 @@
 // Runs one scenario, and judges what the honest nodes published.
 import ./faults { Adversary, Conduct }
 import ./levels { Level, Range }
-import ./network { Faulty, Member, Network }
+import ./network { Faulty, Member, Network, fault_count, is_tolerable }
 import ./node { Node }
-import ./schedule { Round, tolerated_faults }
+import ./schedule { Round, round_count, tolerated_faults }
 
 pub data Forecaster { forecast: Level, conduct: Conduct = :honest }
 
@@ -29,6 +29,17 @@ pub Forecaster is FromText {
 pub data Scenario { forecasters: List<Forecaster>, seed: Int = 1 }
   where forecasters.any(forecaster => forecaster.is_honest())
 
+// The group that the guarantees are about.
+pub spec fn Scenario.members(self) -> [Member] {
+  @forecasters.map(each => Member { forecast: each.forecast, is_faulty: each.conduct != :honest })
+}
+
+// Says whether these are the honest ones of the group's nodes, in order.
+spec fn Scenario.are_honest_nodes(self, nodes: [Node], group: Network) -> Bool {
+  group.members == @members()
+    and nodes == group.nodes.filter(node => @members().get(node.id)?.is_faulty == false)
+}
+
 // In ascending order.
 pub fn Scenario.honest_forecasts(self) -> List<Level> {
   @forecasters.filter(each => each.is_honest()).map(each => each.forecast).sorted()
@@ -39,17 +50,45 @@ pub fn Scenario.honest_range(self) -> Range {
   Range { low: forecasts[0], high: forecasts[forecasts.size - 1] }
 }
 
-pub fn Scenario.fault_count(self) -> Int { @forecasters.count(each => not each.is_honest()) }
+pub fn Scenario.fault_count(self) -> Int {
+  claim result == fault_count(@members())
 
-pub fn Scenario.is_tolerable(self) -> Bool { @fault_count() <= tolerated_faults(@forecasters.size) }
+  @forecasters.count(each => not each.is_honest())
+}
+
+pub fn Scenario.is_tolerable(self) -> Bool {
+  claim result == is_tolerable(@members())
+
+  @fault_count() <= tolerated_faults(@forecasters.size)
+}
 
 // Returns the honest nodes as they are after the last round, and shows them to `watch` after each.
 pub fn Scenario.run(self, watch: fn(Round, [Node])) -> List<Node> {
+  claim terminates
+
+  // The network gets each forecast and fault as it was given.
+  claim before Network.new(members) { members == @members() }
+  claim before Adversary.new(conducts, _, seed) {
+    conducts == @forecasters.map(each => each.conduct) and seed == @seed
+  }
+
+  // It plays to the last round, and the result is what that left of the honest nodes.
+  claim Network.play_round.calls.size == round_count(@forecasters.size)
+  claim any Network.play_round(group) returned _ {
+    group.is_finished() and @are_honest_nodes(result, group)
+  }
+
   members =
     @forecasters.map(each => Member { forecast: each.forecast, is_faulty: not each.is_honest() })
   var adversary = Adversary(@forecasters.map(each => each.conduct), @honest_range(), @seed)
   var group = Network(members)
   while not group.is_finished() {
+    invariant group.members == members
+    invariant Network.play_round.calls.size == group.next_round.position()
+    invariant group.next_round.position() == 0
+      or any Network.play_round(played) returned _ { played == group }
+    decreases round_count(members.size) - group.next_round.position()
+
     round = group.next_round
     with Faulty = edit adversary { group.play_round() }
     watch(round, @honest_among(group.nodes))

@@ -47,6 +47,26 @@ test "the last leader settles it when all the others are faulty" {
   expect scenario.outcome(nodes) is :agreed(_)
 }
 
+type Cast = List<Forecaster> where it.size <= 9
+
+test "a run shows every round, and returns the honest nodes as the last one left them" (
+  before: Cast,
+  forecast: Level,
+  after: Cast,
+) {
+  forecasters = before + [Forecaster { forecast }] + after
+  var rounds = 0, last_seen = List<Node>()
+  nodes = Scenario { forecasters }.run((_, seen) => {
+    rounds += 1
+    last_seen = copy seen
+  })
+
+  expect rounds == 3 + 4 * ((forecasters.size - 1) / 3 + 1)
+  expect nodes == last_seen
+  expect nodes.map(node => Int(node.id))
+    == List.filled_by(forecasters.size, id => id).filter(id => forecasters[id].conduct == :honest)
+}
+
 test "with a third or more faulty, each guarantee can break" {
   expect outcome_of(attacked([200, 220], [:divisive])) == :split
   expect outcome_of(attacked([200, 220], [:two_faced])) == :withheld
