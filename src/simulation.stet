@@ -1,7 +1,9 @@
 // Runs one scenario, and judges what the honest nodes published.
+import ./agreement/exchange { is_honest }
 import ./faults { Adversary, Conduct }
+import ./guarantees { all_publish_one_figure, figure_is_near_median }
 import ./levels { Level, Range }
-import ./network { Faulty, Member, Network, fault_count, is_tolerable }
+import ./network { Faulty, Member, Network, fault_count, is_near_median, is_tolerable }
 import ./node { Node }
 import ./schedule { Round, round_count, tolerated_faults }
 
@@ -40,12 +42,29 @@ spec fn Scenario.are_honest_nodes(self, nodes: [Node], group: Network) -> Bool {
     and nodes == group.nodes.filter(node => @members().get(node.id)?.is_faulty == false)
 }
 
+pub spec fn Scenario.are_agreed_near_median(self, nodes: [Node]) -> Bool {
+  nodes.size > 0
+    and nodes[0].figure() is some(figure)
+    and is_near_median(@members(), figure)
+    and every node in nodes { node.figure() == figure }
+}
+
+spec fn Scenario.has_honest_forecast(self, level: Level) -> Bool {
+  any each in @forecasters { each.conduct == :honest and each.forecast == level }
+}
+
 // In ascending order.
 pub fn Scenario.honest_forecasts(self) -> List<Level> {
   @forecasters.filter(each => each.is_honest()).map(each => each.forecast).sorted()
 }
 
 pub fn Scenario.honest_range(self) -> Range {
+  claim every each in @forecasters {
+    if each.conduct == :honest { result.has(each.forecast) }
+  }
+
+  claim @has_honest_forecast(result.low), @has_honest_forecast(result.high)
+
   forecasts = @honest_forecasts()
   Range { low: forecasts[0], high: forecasts[forecasts.size - 1] }
 }
@@ -78,6 +97,9 @@ pub fn Scenario.run(self, watch: fn(Round, [Node])) -> List<Node> {
     group.is_finished() and @are_honest_nodes(result, group)
   }
 
+  // So the guarantees hold of the result.
+  claim if is_tolerable(@members()) { @are_agreed_near_median(result) }
+
   members =
     @forecasters.map(each => Member { forecast: each.forecast, is_faulty: not each.is_honest() })
   var adversary = Adversary(@forecasters.map(each => each.conduct), @honest_range(), @seed)
@@ -94,7 +116,27 @@ pub fn Scenario.run(self, watch: fn(Round, [Node])) -> List<Node> {
     watch(round, @honest_among(group.nodes))
   }
 
-  @honest_among(group.nodes)
+  honest_nodes = @honest_among(group.nodes)
+  proof honest_nodes_agree(self, group, honest_nodes)
+  honest_nodes
+}
+
+proof fn honest_nodes_agree(scenario: Scenario, group: Network, nodes: [Node]) {
+  require group.is_finished(), scenario.are_honest_nodes(nodes, group)
+  claim if is_tolerable(group.members) { scenario.are_agreed_near_median(nodes) }
+
+  if is_tolerable(group.members) {
+    prove every node in nodes {
+      is_honest(group.members, node.id) and group.nodes[node.id] == node
+    }
+
+    prove any node in group.nodes { not group.members[node.id].is_faulty }
+    prove nodes.size > 0
+    figure_is_near_median(group, nodes[0].id)
+    prove every node in nodes { node.figure() == nodes[0].figure() } by {
+      all_publish_one_figure(group, nodes[0].id, node.id)
+    }
+  }
 }
 
 fn Scenario.honest_among(self, nodes: [Node]) -> List<Node> {
@@ -108,7 +150,24 @@ pub type Outcome =
   | split          // they published different figures
   | withheld       // some gave up, and the others don't differ
 
+spec fn are_all(figures: [Level?], figure: Level) -> Bool {
+  figures.size > 0 and every each in figures { each == figure }
+}
+
+spec fn any_differ(figures: [Level?]) -> Bool {
+  any a in figures {
+    any b in figures { a is not none and b is not none and a != b }
+  }
+}
+
 pub fn judge(figures: [Level?], honest_range: Range) -> Outcome {
+  claim match result {
+    :agreed(figure) => are_all(figures, figure) and honest_range.has(figure)
+    :misled(figure) => are_all(figures, figure) and not honest_range.has(figure)
+    :split => any_differ(figures)
+    :withheld => not any_differ(figures) and (figures.is_empty() or figures.has(none))
+  }
+
   published = figures.filter_map(figure => figure)
   figure = published.first() else return :withheld
   if published.any(other => other != figure) { return :split }
@@ -117,5 +176,16 @@ pub fn judge(figures: [Level?], honest_range: Range) -> Outcome {
 }
 
 pub fn Scenario.outcome(self, honest_nodes: [Node]) -> Outcome {
+  claim if result is :agreed(figure) {
+    honest_nodes.size > 0
+      and every node in honest_nodes { node.figure() == figure }
+      and any each in @forecasters { each.conduct == :honest and each.forecast <= figure }
+      and any each in @forecasters { each.conduct == :honest and each.forecast >= figure }
+  }
+
+  claim if is_tolerable(@members()) and @are_agreed_near_median(honest_nodes) {
+    result is :agreed(figure) and is_near_median(@members(), figure)
+  }
+
   judge(honest_nodes.map(node => node.figure()), @honest_range())
 }
