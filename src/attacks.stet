@@ -1,6 +1,7 @@
 // Tries every kind of fault on one set of honest forecasts.
 import ./faults { Conduct }
 import ./levels { Level }
+import ./network { is_near_median, is_tolerable }
 import ./simulation { Forecaster, Outcome, Scenario }
 
 pub type Forecasts = List<Level>
@@ -11,7 +12,27 @@ pub type Seats = first | last
 
 pub data Attack { conduct: Conduct, seats: Seats, scenario: Scenario, outcome: Outcome }
 
+// The attack was on these honest forecasts, with as many faults as are tolerated, and it failed.
+pub spec fn Attack.is_withstood(self, forecasts: [Level]) -> Bool {
+  is_full_strength(@scenario.forecasters, forecasts, @conduct)
+    and is_tolerable(@scenario.members())
+    and @outcome is :agreed(figure)
+    and is_near_median(@scenario.members(), figure)
+}
+
+spec fn is_full_strength(forecasters: [Forecaster], forecasts: [Level], conduct: Conduct) -> Bool {
+  faults = forecasters.count(each => each.conduct != :honest)
+  forecasters.filter(each => each.conduct == :honest).map(each => each.forecast) == forecasts
+    and every each in forecasters { each.conduct == :honest or each.conduct == conduct }
+    and 3 * faults < forecasters.size
+    and 3 * (faults + 1) >= forecasters.size + 1
+}
+
 pub fn try_all(forecasts: Forecasts, seed: Int) -> List<Attack> {
+  claim every attack in result {
+    attack.is_withstood(forecasts) and attack.scenario.seed == seed
+  }
+
   var attacks = List<Attack>()
   for conduct in Conduct.all {
     if conduct == :honest { continue }
@@ -29,6 +50,9 @@ pub fn try_all(forecasts: Forecasts, seed: Int) -> List<Attack> {
 // Adds as many faulty nodes as can be fewer than a third. Their own forecast is the highest honest
 // one, so that it matters whether a late node is heard.
 fn with_faults(forecasts: Forecasts, conduct: Conduct, seats: Seats) -> List<Forecaster> {
+  require conduct != :honest
+  claim is_full_strength(result, forecasts, conduct)
+
   highest = forecasts.max() else panic("there are at least three forecasts")
   faulty = List.filled((forecasts.size - 1) / 2, Forecaster { forecast: highest, conduct })
   honest = forecasts.map(forecast => Forecaster { forecast })

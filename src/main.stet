@@ -2,6 +2,7 @@
 import cli
 import io
 import ./attacks { Attack, Forecasts }
+import ./network { is_tolerable }
 import ./report
 import ./simulation { Forecaster, Scenario }
 import ./timeline { Timeline }
@@ -33,8 +34,18 @@ RunOptions is cli.Cli
 // What to print, and whether the honest nodes agreed on a figure within their forecasts' range.
 data Answer { text: Text, is_success: Bool }
 
+// Lost output, which is 3, overrides either answer.
+spec fn Answer.allows_exit_code(self, code: Int) -> Bool {
+  code == 3 or code == if @is_success { 0 } else { 1 }
+}
+
 // Neither command can read a clock or the machine's random numbers, so its answer always repeats.
 fn run(scenario: Scenario, shows_rounds: Bool) -> Answer uses nothing {
+  claim if is_tolerable(scenario.members()) { result.is_success }
+  claim any Scenario.run(played, _) returned nodes {
+    played == scenario and result.is_success == scenario.are_agreed_in_range(nodes)
+  }
+
   var timeline = Timeline.new()
   nodes = scenario.run((round, seen) => if shows_rounds { timeline.record(round, seen) })
   rounds = if shows_rounds { "{timeline.text()}\n" } else { "" }
@@ -45,10 +56,16 @@ fn run(scenario: Scenario, shows_rounds: Bool) -> Answer uses nothing {
 }
 
 fn attack(forecasts: Forecasts, seed: Int) -> Answer uses nothing {
+  claim result.is_success
+  claim attacks.try_all(forecasts, seed) called
+  claim any answer_for_attacks(_) returned answer { answer == result }
+
   answer_for_attacks(attacks.try_all(forecasts, seed))
 }
 
 fn answer_for_attacks(tried: [Attack]) -> Answer {
+  claim result.is_success == every each in tried { each.outcome is :agreed(_) }
+
   Answer {
     text: report.of_attacks(tried),
     is_success: tried.all(each => each.outcome is :agreed(_)),
@@ -56,6 +73,21 @@ fn answer_for_attacks(tried: [Attack]) -> Answer {
 }
 
 fn main() -> u8 {
+  claim before run(scenario, _) {
+    any cli.read<Command>(_, _, _, _, _) returned :run(nodes, options) {
+      scenario.forecasters == nodes and scenario.seed == options.seed
+    }
+  }
+
+  claim before attack(forecasts, seed) {
+    any cli.read<Command>(_, _, _, _, _) returned :attack(given, options) {
+      forecasts == given and seed == options.seed
+    }
+  }
+
+  claim every run(_, _) returned answer { answer.allows_exit_code(result) }
+  claim every attack(_, _) returned answer { answer.allows_exit_code(result) }
+
   command = cli.read<Command>("surge") catch e { return cli.report(e) }
   answer = match command {
     :run(forecasters, options) => run(Scenario { forecasters, seed: options.seed }, options.rounds)

@@ -42,11 +42,23 @@ spec fn Scenario.are_honest_nodes(self, nodes: [Node], group: Network) -> Bool {
     and nodes == group.nodes.filter(node => @members().get(node.id)?.is_faulty == false)
 }
 
+// The figure that all of these nodes publish, if there is one.
+spec fn common_figure(nodes: [Node]) -> Level? {
+  if nodes.size > 0 and every node in nodes { node.figure() == nodes[0].figure() } {
+    nodes[0].figure()
+  } else {
+    none
+  }
+}
+
 pub spec fn Scenario.are_agreed_near_median(self, nodes: [Node]) -> Bool {
-  nodes.size > 0
-    and nodes[0].figure() is some(figure)
-    and is_near_median(@members(), figure)
-    and every node in nodes { node.figure() == figure }
+  common_figure(nodes) is some(figure) and is_near_median(@members(), figure)
+}
+
+pub spec fn Scenario.are_agreed_in_range(self, nodes: [Node]) -> Bool {
+  common_figure(nodes) is some(figure)
+    and any each in @forecasters { each.conduct == :honest and each.forecast <= figure }
+    and any each in @forecasters { each.conduct == :honest and each.forecast >= figure }
 }
 
 spec fn Scenario.has_honest_forecast(self, level: Level) -> Bool {
@@ -176,13 +188,8 @@ pub fn judge(figures: [Level?], honest_range: Range) -> Outcome {
 }
 
 pub fn Scenario.outcome(self, honest_nodes: [Node]) -> Outcome {
-  claim if result is :agreed(figure) {
-    honest_nodes.size > 0
-      and every node in honest_nodes { node.figure() == figure }
-      and any each in @forecasters { each.conduct == :honest and each.forecast <= figure }
-      and any each in @forecasters { each.conduct == :honest and each.forecast >= figure }
-  }
-
+  claim (result is :agreed(_)) == @are_agreed_in_range(honest_nodes)
+  claim if result is :agreed(figure) { common_figure(honest_nodes) == figure }
   claim if is_tolerable(@members()) and @are_agreed_near_median(honest_nodes) {
     result is :agreed(figure) and is_near_median(@members(), figure)
   }
