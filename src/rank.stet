@@ -20,6 +20,29 @@ pub fn promised_ranks(honest_count: Size, fault_count: Size) -> (Int, Int) {
   (lowest, honest_count + 1 - lowest)
 }
 
+// In a sorted list, comparing a level with one item says how many items are on each side of it.
+pub proof fn sorted_counts(sorted: [Level], place: Int, level: Level) {
+  require 0 <= place < sorted.size, sorted.is_sorted()
+  claim (sorted[place] <= level) == (sorted.count(each => each <= level) > place)
+  claim (sorted[place] >= level) == (sorted.count(each => each >= level) >= sorted.size - place)
+
+  count_join(sorted[..place], sorted[place..], each => each <= level)
+  count_join(sorted[..place], sorted[place..], each => each >= level)
+  count_join(sorted[..place + 1], sorted[place + 1..], each => each <= level)
+  count_join(sorted[..place + 1], sorted[place + 1..], each => each >= level)
+  if sorted[place] <= level {
+    prove sorted[..place + 1].count(each => each <= level) == place + 1
+  } else {
+    prove sorted[place..].count(each => each <= level) == 0
+  }
+
+  if sorted[place] >= level {
+    prove sorted[place..].count(each => each >= level) == sorted.size - place
+  } else {
+    prove sorted[..place + 1].count(each => each >= level) == 0
+  }
+}
+
 pub fn Rank.describe(self, honest_count: Int) -> Text {
   match self {
     :at(first, last) => "{span(first, last)} of {honest_count}"

@@ -3,7 +3,8 @@ import unicode
 import ./attacks { Attack }
 import ./levels { Level, median }
 import ./node { Node }
-import ./rank { promised_ranks, rank_among, span }
+import ./promise { promise_for }
+import ./rank { rank_among, span }
 import ./schedule { round_count, tolerated_faults }
 import ./simulation { Outcome, Scenario }
 
@@ -96,10 +97,10 @@ fn honest_summary(scenario: Scenario) -> Text {
   middle = median(forecasts) else panic("a scenario has an honest node")
   var summary = field("Honest forecasts", forecasts.map(level => "{level}").join(" "))
     + field("Honest median", "{middle} cm")
-  if scenario.is_tolerable() {
-    (first, last) = promised_ranks(forecasts.size, scenario.fault_count())
-    levels = span(forecasts[first - 1], forecasts[last - 1])
-    summary += field("Guaranteed", "{levels} cm (rank {span(first, last)})")
+  if promise_for(scenario) is some(promise) {
+    levels = span(promise.levels.low, promise.levels.high)
+    ranks = span(promise.first_rank, promise.last_rank)
+    summary += field("Guaranteed", "{levels} cm (rank {ranks})")
   }
 
   summary

@@ -67,6 +67,17 @@ spec fn Scenario.has_honest_forecast(self, level: Level) -> Bool {
 
 // In ascending order.
 pub fn Scenario.honest_forecasts(self) -> List<Level> {
+  claim result.is_sorted(), result.size == @forecasters.size - fault_count(@members())
+  claim every level: Level {
+    result.count(each => each <= level)
+      == @members().count(member => not member.is_faulty and member.forecast <= level)
+  }
+
+  claim every level: Level {
+    result.count(each => each >= level)
+      == @members().count(member => not member.is_faulty and member.forecast >= level)
+  }
+
   @forecasters.filter(each => each.is_honest()).map(each => each.forecast).sorted()
 }
 
