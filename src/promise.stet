@@ -9,6 +9,7 @@ pub data Promise { levels: Range, first_rank: Int, last_rank: Int }
 
 // Returns none if a third or more are faulty.
 pub fn promise_for(scenario: Scenario) -> Promise? {
+  claim never panics
   claim (result is not none) == is_tolerable(scenario.members())
   claim if result is some(promise) {
     every level: Level {

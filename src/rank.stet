@@ -5,9 +5,30 @@ pub type Rank =
   | at(first: Int, last: Int)  // it equals the forecasts with these ranks
   | after(Int)                 // it equals none of them, and is above this many
 
+spec fn is_rank_of(figure: Level, sorted: [Level], rank: Rank) -> Bool {
+  match rank {
+    :at(first, last) => 1 <= first <= last <= sorted.size
+      and every place, forecast in sorted { (forecast == figure) == (first <= place + 1 <= last) }
+    :after(below) => 0 <= below <= sorted.size and every place, forecast in sorted {
+      if place < below { forecast < figure } else { forecast > figure }
+    }
+  }
+}
+
 pub fn rank_among(forecasts: [Level], figure: Level) -> Rank {
+  claim if forecasts.is_sorted() { is_rank_of(figure, forecasts, result) }
+
   below = forecasts.count(forecast => forecast < figure)
   at_or_below = forecasts.count(forecast => forecast <= figure)
+  proof if forecasts.is_sorted() {
+    prove below == forecasts.size - forecasts.count(forecast => forecast >= figure)
+    prove every place, forecast in forecasts {
+      (forecast < figure) == (place < below) and (forecast <= figure) == (place < at_or_below)
+    } by {
+      sorted_counts(forecasts, place, figure)
+    }
+  }
+
   if at_or_below > below { :at(below + 1, at_or_below) } else { :after(below) }
 }
 

@@ -106,6 +106,7 @@ pub fn Scenario.is_tolerable(self) -> Bool {
 
 // Returns the honest nodes as they are after the last round, and shows them to `watch` after each.
 pub fn Scenario.run(self, watch: fn(Round, [Node])) -> List<Node> {
+  claim never panics
   claim terminates
 
   // The network gets each forecast and fault as it was given.
