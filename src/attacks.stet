@@ -28,16 +28,36 @@ spec fn is_full_strength(forecasters: [Forecaster], forecasts: [Level], conduct:
     and 3 * (faults + 1) >= forecasters.size + 1
 }
 
+spec fn was_tried(attacks: [Attack], conduct: Conduct, seats: Seats) -> Bool {
+  any attack in attacks { attack.conduct == conduct and attack.seats == seats }
+}
+
 pub fn try_all(forecasts: Forecasts, seed: Int) -> List<Attack> {
   claim every attack in result {
     attack.is_withstood(forecasts) and attack.scenario.seed == seed
   }
 
+  claim every conduct: Conduct {
+    every seats: Seats { conduct == :honest or was_tried(result, conduct, seats) }
+  }
+
   var attacks = List<Attack>()
-  for conduct in Conduct.all {
+  for done, conduct in Conduct.all {
+    invariant every earlier: Conduct {
+      if earlier != :honest and Int(earlier) < done {
+        was_tried(attacks, earlier, :first) and was_tried(attacks, earlier, :last)
+      }
+    }
+
     if conduct == :honest { continue }
 
-    for seats in Seats.all {
+    spec earlier_attacks = attacks
+    for seated, seats in Seats.all {
+      invariant earlier_attacks.is_prefix_of(attacks)
+      invariant every earlier: Seats {
+        if Int(earlier) < seated { was_tried(attacks, conduct, earlier) }
+      }
+
       scenario = Scenario { forecasters: with_faults(forecasts, conduct, seats), seed }
       outcome = scenario.outcome(scenario.run((_, _) => {}))
       attacks.push(Attack { conduct, seats, scenario, outcome })

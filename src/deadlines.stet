@@ -33,11 +33,11 @@ pub spec fn came_in_time(group: Network, receiver: Int, inbox: [Message?]) -> Bo
     }
 }
 
-// A node that has given up no longer listens, and a sender that owed nothing had no deadline.
+// A node that has given up no longer listens, and only the leader owes a suggestion.
 pub spec fn is_blamed(slot: Slot, before: [Node], after: [Node]) -> Bool {
   slot.receiver < min(before.size, after.size)
     and (before[slot.receiver].has_given_up
-      or not slot.round.calls_on(slot.sender)
+      or (slot.round.step == :suggest and slot.sender != slot.round.leader)
       or after[slot.receiver].missed_deadline.get(slot.sender) == true)
 }
 

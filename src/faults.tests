@@ -26,6 +26,17 @@ test "each conduct sends what its name says" {
   expect packets(:exaggerate, :range)[1]?.message == :range(Range { low: 730, high: 730 })
 }
 
+test "each node keeps its own conduct, wherever it sits among the others" {
+  conducts: List<Conduct> = [:exaggerate, :silent, :downplay, :late]
+  nodes = List.filled_by(4, id => Node(id, 4, 200 + 10 * id))
+  round = Round { step: :forecast, leader: 0 }
+  receiver = each(0..4)
+  var adversary = Adversary(conducts, Range { low: 210, high: 220 }, 1)
+  sent =
+    List.filled_by(4, sender => adversary.send(Slot { round, sender, receiver }, nodes)?.message)
+  expect sent == [:level(720), none, :level(-290), :level(230)]
+}
+
 test "an erratic node copies any node's level" {
   sent = List.filled_by(20, seed => levels_sent(:erratic, :vote, seed)).flat_map(levels => levels)
   expect Set.of(sent) == Set.of([200, 210, 220, 230])

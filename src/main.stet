@@ -85,6 +85,7 @@ fn main() -> u8 {
     }
   }
 
+  claim not cli.read<Command> returned _ or run called or attack called
   claim every run(_, _) returned answer { answer.allows_exit_code(result) }
   claim every attack(_, _) returned answer { answer.allows_exit_code(result) }
 

@@ -13,7 +13,8 @@ pub fn promise_for(scenario: Scenario) -> Promise? {
   claim (result is not none) == is_tolerable(scenario.members())
   claim if result is some(promise) {
     every level: Level {
-      promise.levels.has(level) == is_near_median(scenario.members(), level)
+      (promise.levels.low <= level <= promise.levels.high)
+        == is_near_median(scenario.members(), level)
     }
   }
 

@@ -111,8 +111,10 @@ pub fn Scenario.run(self, watch: fn(Round, [Node])) -> List<Node> {
 
   // The network gets each forecast and fault as it was given.
   claim before Network.new(members) { members == @members() }
-  claim before Adversary.new(conducts, _, seed) {
-    conducts == @forecasters.map(each => each.conduct) and seed == @seed
+  claim before Adversary.new(conducts, range, seed) {
+    conducts == @forecasters.map(each => each.conduct)
+      and range == @honest_range()
+      and seed == @seed
   }
 
   // It plays to the last round, and the result is what that left of the honest nodes.
