@@ -51,9 +51,7 @@ pub fn try_all(forecasts: Forecasts, seed: Int) -> List<Attack> {
 
     if conduct == :honest { continue }
 
-    spec earlier_attacks = attacks
     for seated, seats in Seats.all {
-      invariant earlier_attacks.is_prefix_of(attacks)
       invariant every earlier: Seats {
         if Int(earlier) < seated { was_tried(attacks, conduct, earlier) }
       }

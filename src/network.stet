@@ -109,11 +109,6 @@ pub fn Network.play_round(edit self) {
     }
 
     invariant every id in 0..receiver {
-      any Node.hear(listener, _, _) returned _ { listener == after[id] and listener.id == id }
-    }
-
-    invariant every id in 0..receiver { keeps_suspects(@nodes[id], after[id]) }
-    invariant every id in 0..receiver {
       if is_tolerable(@members) and not @members[id].is_faulty {
         has_listened(@members, round, @nodes, id, inboxes[id], after[id])
       }
@@ -150,15 +145,12 @@ fn Network.inbox_for(self, receiver: Size, messages: [Message?]) -> List<Message
 
   var inbox = copy messages
   for sender, member in @members {
-    invariant inbox.size == messages.size
     invariant every Faulty.send(slot, _) returned sent {
       slot.receiver == receiver
         and slot.round == @next_round
         and slot.sender < sender
         and is_heard_as(sent, inbox[slot.sender])
     }
-
-    invariant every id in 0..sender { not @members[id].is_faulty or was_asked(id, receiver) }
 
     if member.is_faulty {
       inbox[sender] = in_time(Faulty.send(Slot { round: @next_round, sender, receiver }, @nodes))

@@ -21,7 +21,6 @@ pub fn rank_among(forecasts: [Level], figure: Level) -> Rank {
   below = forecasts.count(forecast => forecast < figure)
   at_or_below = forecasts.count(forecast => forecast <= figure)
   proof if forecasts.is_sorted() {
-    prove below == forecasts.size - forecasts.count(forecast => forecast >= figure)
     prove every place, forecast in forecasts {
       (forecast < figure) == (place < below) and (forecast <= figure) == (place < at_or_below)
     } by {

@@ -1,5 +1,4 @@
 // Runs one scenario, and judges what the honest nodes published.
-import ./agreement/exchange { is_honest }
 import ./faults { Adversary, Conduct }
 import ./guarantees { all_publish_one_figure, figure_is_near_median }
 import ./levels { Level, Range }
@@ -131,7 +130,6 @@ pub fn Scenario.run(self, watch: fn(Round, [Node])) -> List<Node> {
   var adversary = Adversary(@forecasters.map(each => each.conduct), @honest_range(), @seed)
   var group = Network(members)
   while not group.is_finished() {
-    invariant group.members == members
     invariant Network.play_round.calls.size == group.next_round.position()
     invariant group.next_round.position() == 0
       or any Network.play_round(played) returned _ { played == group }
@@ -152,12 +150,7 @@ proof fn honest_nodes_agree(scenario: Scenario, group: Network, nodes: [Node]) {
   claim if is_tolerable(group.members) { scenario.are_agreed_near_median(nodes) }
 
   if is_tolerable(group.members) {
-    prove every node in nodes {
-      is_honest(group.members, node.id) and group.nodes[node.id] == node
-    }
-
-    prove any node in group.nodes { not group.members[node.id].is_faulty }
-    prove nodes.size > 0
+    // The first honest node's figure is near the median, and all the others have the same one.
     figure_is_near_median(group, nodes[0].id)
     prove every node in nodes { node.figure() == nodes[0].figure() } by {
       all_publish_one_figure(group, nodes[0].id, node.id)
