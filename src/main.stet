@@ -34,9 +34,9 @@ RunOptions is cli.Cli
 // What to print, and whether the honest nodes agreed on a figure within their forecasts' range.
 data Answer { text: Text, is_success: Bool }
 
-// Lost output, which is 3, overrides either answer.
-spec fn Answer.allows_exit_code(self, code: Int) -> Bool {
-  code == 3 or code == if @is_success { 0 } else { 1 }
+// Lost output overrides either answer.
+spec fn Answer.has_exit_code(self, code: Int) -> Bool {
+  code == if io.write_stdout failed _ { 3 } else if @is_success { 0 } else { 1 }
 }
 
 // Neither command can read a clock or the machine's random numbers, so its answer always repeats.
@@ -85,9 +85,9 @@ fn main() -> u8 {
     }
   }
 
-  claim not cli.read<Command> returned _ or run called or attack called
-  claim every run(_, _) returned answer { answer.allows_exit_code(result) }
-  claim every attack(_, _) returned answer { answer.allows_exit_code(result) }
+  claim cli.read<Command> failed _ or run called or attack called
+  claim every run(_, _) returned answer { answer.has_exit_code(result) }
+  claim every attack(_, _) returned answer { answer.has_exit_code(result) }
 
   command = cli.read<Command>("surge") catch e { return cli.report(e) }
   answer = match command {
