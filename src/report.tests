@@ -74,6 +74,20 @@ test "the summary says what the rules promise, and the figure keeps to it" (
   }
 }
 
+test "the Guaranteed line holds below the datum, and at the ends of Int" {
+  (forecasts, expected) = each(
+    ([-10, -30, -20, -40], "-30 to -20 cm (rank 2 to 3)"),
+    ([-10, -10, -10, -10], "-10 cm (rank 2 to 3)"),
+    (
+      [Int.max_value(), Int.min_value(), Int.max_value(), Int.min_value()],
+      "-9223372036854775808 to 9223372036854775807 cm (rank 2 to 3)",
+    ),
+  )
+  liar = Forecaster { forecast: 0, conduct: :two_faced }
+  scenario = Scenario { forecasters: [liar] + forecasts.map(forecast => Forecaster { forecast }) }
+  expect value_of("Guaranteed", of_run(scenario, scenario.run((_, _) => {}))) == expected
+}
+
 test "each node's row has its own figure, and who saw it miss a deadline" (
   forecasts: Forecasts,
   faults: Faults,
