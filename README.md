@@ -64,9 +64,23 @@ With fewer than a third faulty, for any number of nodes, any forecasts, and anyt
 - It's near the honest median. With h honest nodes and f faulty ones, at least (h − f) / 2 honest forecasts are at or below it, and at least as many are at or above it.
 - No honest node counts another as faulty.
 
-However many are faulty, a run is finished after exactly 3 + 4(t + 1) rounds, and no message can crash or hang the node that hears it.
+However many are faulty (src/deadlines.stet, src/network.stet and src/node.stet):
+- A message that misses its deadline is never used, in that round or a later one. Each node hears exactly the messages that reached it in time.
+- A node counts the sender of a late or missing message as faulty, and no later round clears it. There are two exceptions: only the leader owes a suggestion, and a node that has given up no longer listens.
+- A run is finished after exactly 3 + 4(t + 1) rounds, and no message can crash or hang the node that hears it.
 
-The proofs are about the node and network code that the command runs. That network assumes that honest nodes' messages arrive by the deadline, and that nobody can send in another's name.
+The proofs carry on from the network to the commands:
+- The nodes and the seed that are read from the command line are the ones that are run. Each forecast and fault is handed over as given, the run reaches its last round without a panic, and its result is just the honest nodes (src/main.stet and src/simulation.stet).
+- `attack` tries every conduct in two seatings, with the given honest forecasts and as many faults as are tolerated. Each time, the honest nodes agree on a figure near their median (src/attacks.stet).
+- The numbers for the "Guaranteed" line exist exactly when fewer than a third are faulty. The range has every level that's near the honest median, as defined above, and no other, and its ranks are those of the range's ends (src/promise.stet).
+- A figure's rank is its place among the sorted honest forecasts, with all of its ties (src/rank.stet).
+- Once a report has been written, the exit code is 0 exactly when the honest nodes agreed on a figure within their forecasts' range, and otherwise 1. So with fewer than a third faulty it's 0. Both commands still check the published figures on every run, and take their exit code from that check.
+
+The proofs assume that honest nodes' messages arrive by the deadline, that nobody can send in another's name, and that memory doesn't run out. They stop at the values that the report is given, and don't rule out a panic while it's being put into words.
 
 ## What's only tested
-That a late message never reaches a node, the simulated conducts, reading the command line and passing its nodes to the network, and all that's printed, including the ranks and the "Guaranteed" line. Each run also checks the published figures for agreement and range, which decides its exit code.
+- Reading the command line's words as forecasts, conducts and options.
+- That each simulated conduct does what its name says, and that `attack` seats it where it says. The guarantees don't rely on either.
+- That the deadline is 100 ms, and that a node which has given up sends and publishes nothing.
+- That `--seed` varies the late and erratic nodes and no others, and that a run repeats. The compiler also checks that neither command reads a clock or the machine's random numbers.
+- All of the printed text, including that the "Guaranteed" and "Rank" lines show the proved numbers. For `run`, it's compared with a plain model on generated groups. The `attack` and `--rounds` tables are compared with examples.
