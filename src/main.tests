@@ -1,5 +1,5 @@
 // These tests run the real main on a simulated machine.
-import server/scenarios { CommandResult, run_command }
+import server/scenarios { CommandResult, run_command, start_command }
 import ./faults { Conduct }
 import ./simulation { Outcome }
 
@@ -70,6 +70,16 @@ test "the help names every fault" with scenarios {
   with_tool(() => {
     help = run_command("--help").stdout
     for conduct in Conduct.all { expect conduct == :honest or help.contains(conduct.word) }
+  })
+}
+
+test "output that's lost is reported, with exit code 3" with scenarios {
+  command = each("run 1 2 3", "attack 1 2 3", "--help", "help", "run --help", "attack -h")
+  with_tool(() => {
+    tool = start_command(command)
+    tool.close_output()
+    expect tool.wait_for_exit(1s) == 3
+    expect tool.stderr().starts_with("surge: output was lost")
   })
 }
 

@@ -44,10 +44,10 @@ fi
 expect_exit 1 run 0:divisive 200 220
 expect_exit 2 run 2.5
 
-# With standard output closed, the report is lost.
-for command in run attack; do
+# With standard output closed, the report or the help is lost.
+for command in 'run 1 2 3' 'attack 1 2 3' --help; do
   code=0
-  "$PROGRAM" $command 1 2 3 >&- 2> err || code=$?
+  "$PROGRAM" $command >&- 2> err || code=$?
   [ "$code" = 3 ] || { echo "$command: expected exit code 3, but got $code"; exit 1; }
   expect_text err 'surge: output was lost'
 done
