@@ -89,6 +89,12 @@ fn main() -> u8 {
   claim every run(_, _) returned answer { answer.has_exit_code(result) }
   claim every attack(_, _) returned answer { answer.has_exit_code(result) }
 
+  // There's one way to print and one way to end, so all lost output gets the same exit code.
+  claim (result == 3) == (io.write_stdout failed _)
+  claim never uses Console except [io.write_stdout]
+  claim never uses Stdout except [io.write_stdout]
+  claim never uses Exit
+
   command = cli.read<Command>("surge") catch e { return cli.report(e) }
   answer = match command {
     :run(forecasters, options) => run(Scenario { forecasters, seed: options.seed }, options.rounds)
