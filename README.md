@@ -40,7 +40,7 @@ Guaranteed:       195 to 210 cm (rank 2 to 4)
 
 `attack` adds as many faulty nodes as can be fewer than a third, and seats them first, where they lead, and then last, where they don't. A run always repeats, and `--seed N` varies the late and erratic nodes. Time grows with the cube of the group: 1,000 nodes take about 8 seconds, and 2,000 about a minute.
 
-The exit code is 0 if the honest nodes agree on a figure within their forecasts' range (for `attack`, under every fault), 1 if they don't, 2 for a wrong command line, and 3 if output was lost.
+The exit code is 0 if the honest nodes agree on a figure within their forecasts' range (for `attack`, under every fault), 1 if they don't, 2 for a wrong command line, and 3 if output was lost, whether a report or the help.
 
 ## How the nodes agree
 Of n nodes, t = (n − 1) / 3 may be faulty, rounded down, and n − t are a quorum. In the first three rounds, each node:
@@ -75,6 +75,7 @@ The proofs carry on from the network to the commands:
 - The numbers for the "Guaranteed" line exist exactly when fewer than a third are faulty. The range has every level that's near the honest median, as defined above, and no other, and its ranks are those of the range's ends (src/promise.stet).
 - A figure's rank is its place among the sorted honest forecasts, with all of its ties (src/rank.stet).
 - Once a report has been written, the exit code is 0 exactly when the honest nodes agreed on a figure within their forecasts' range, and otherwise 1. So with fewer than a third faulty it's 0. Both commands still check the published figures on every run, and take their exit code from that check.
+- The exit code is 3 exactly when writing to standard output failed (src/main.stet).
 
 The proofs assume that honest nodes' messages arrive by the deadline, that nobody can send in another's name, and that memory doesn't run out. They stop at the values that the report is given, and don't rule out a panic while it's being put into words.
 

@@ -73,19 +73,23 @@ fn answer_for_attacks(tried: [Attack]) -> Answer {
 }
 
 fn main() -> u8 {
+  claim before cli.parse<Command>(_, words) {
+    any Env.args() returned given { words == given.map(word => word[..]) }
+  }
+
   claim before run(scenario, _) {
-    any cli.read<Command>(_, _, _, _, _) returned :run(nodes, options) {
+    any cli.parse<Command>(_, _) returned :run(nodes, options) {
       scenario.forecasters == nodes and scenario.seed == options.seed
     }
   }
 
   claim before attack(forecasts, seed) {
-    any cli.read<Command>(_, _, _, _, _) returned :attack(given, options) {
+    any cli.parse<Command>(_, _) returned :attack(given, options) {
       forecasts == given and seed == options.seed
     }
   }
 
-  claim cli.read<Command> failed _ or run called or attack called
+  claim cli.parse<Command> failed _ or run called or attack called
   claim every run(_, _) returned answer { answer.has_exit_code(result) }
   claim every attack(_, _) returned answer { answer.has_exit_code(result) }
 
@@ -95,13 +99,23 @@ fn main() -> u8 {
   claim never uses Stdout except [io.write_stdout]
   claim never uses Exit
 
-  command = cli.read<Command>("surge") catch e { return cli.report(e) }
+  // `cli.read` would print the help and end the program by itself.
+  command = cli.parse<Command>("surge", Env.args().map(word => word[..])) catch e {
+    if e.reason != :help { return io.report(2, "surge: {e} (see --help)") }
+    return print(e.help.map(line => "{line.unquoted()}\n").join(""), 0)
+  }
+
   answer = match command {
     :run(forecasters, options) => run(Scenario { forecasters, seed: options.seed }, options.rounds)
     :attack(forecasts, options) => attack(forecasts, options.seed)
   }
 
-  io.write_stdout(answer.text) catch e { return io.report(3, "surge: output was lost: {e}") }
+  print(answer.text, if answer.is_success { 0 } else { 1 })
+}
 
-  if answer.is_success { 0 } else { 1 }
+// Returns the exit code, which is 3 if the text was lost.
+fn print(text: Str, code: u8) -> u8 {
+  io.write_stdout(text) catch e { return io.report(3, "surge: output was lost: {e}") }
+
+  code
 }
