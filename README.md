@@ -71,7 +71,7 @@ However many are faulty (src/deadlines.stet, src/network.stet and src/node.stet)
 
 The proofs carry on from the network to the commands:
 - The nodes and the seed that are read from the command line are the ones that are run. Each forecast and fault is handed over as given, the run reaches its last round without a panic, and its result is just the honest nodes (src/main.stet and src/simulation.stet).
-- `attack` tries every conduct in two seatings, with the given honest forecasts and as many faults as are tolerated. Each time, the honest nodes agree on a figure near their median (src/attacks.stet).
+- `attack` runs every conduct with the faulty nodes seated first and then last, with the given honest forecasts and as many faults as are tolerated. Each time, the honest nodes publish one figure near their median, and that's the figure that the report is given (src/attacks.stet).
 - The numbers for the "Guaranteed" line exist exactly when fewer than a third are faulty. The range has every level that's near the honest median, as defined above, and no other, and its ranks are those of the range's ends (src/promise.stet).
 - A figure's rank is its place among the sorted honest forecasts, with all of its ties (src/rank.stet).
 - Once a report has been written, the exit code is 0 exactly when the honest nodes agreed on a figure within their forecasts' range, and otherwise 1. So with fewer than a third faulty it's 0. Both commands still check the published figures on every run, and take their exit code from that check.
@@ -81,7 +81,7 @@ The proofs assume that honest nodes' messages arrive by the deadline, that nobod
 
 ## What's only tested
 - Reading the command line's words as forecasts, conducts and options.
-- That each simulated conduct does what its name says, and that `attack` seats it where it says. The guarantees don't rely on either.
+- That each simulated conduct does what its name says. The guarantees don't rely on that.
 - That the deadline is 100 ms, and that a node which has given up sends and publishes nothing.
 - That `--seed` varies the late and erratic nodes and no others, and that a run repeats. The compiler also checks that neither command reads a clock or the machine's random numbers.
 - All of the printed text, including that the "Guaranteed" and "Rank" lines show the proved numbers. For `run`, it's compared with a plain model on generated groups. The `attack` and `--rounds` tables are compared with examples.

@@ -2,7 +2,7 @@
 import ./faults { Conduct }
 import ./levels { Level }
 import ./network { is_near_median, is_tolerable }
-import ./simulation { Forecaster, Outcome, Scenario }
+import ./simulation { Forecaster, Outcome, Scenario, common_figure }
 
 pub type Forecasts = List<Level>
   where it.size >= 3, "needs at least three forecasts, since fewer can't outvote a fault"
@@ -28,6 +28,22 @@ spec fn is_full_strength(forecasters: [Forecaster], forecasts: [Level], conduct:
     and 3 * (faults + 1) >= forecasters.size + 1
 }
 
+spec fn is_seated(forecasters: [Forecaster], honest_count: Int, seats: Seats) -> Bool {
+  every place, each in forecasters {
+    (each.conduct == :honest) == match seats {
+      :first => place >= forecasters.size - honest_count
+      :last => place < honest_count
+    }
+  }
+}
+
+// The outcome isn't made up: it's what the honest nodes published in a run of this very scenario.
+spec fn Attack.was_played(self) -> Bool {
+  any Scenario.run(played, _) returned nodes {
+    played == @scenario and @outcome is :agreed(figure) and common_figure(nodes) == figure
+  }
+}
+
 spec fn was_tried(attacks: [Attack], conduct: Conduct, seats: Seats) -> Bool {
   any attack in attacks { attack.conduct == conduct and attack.seats == seats }
 }
@@ -35,6 +51,10 @@ spec fn was_tried(attacks: [Attack], conduct: Conduct, seats: Seats) -> Bool {
 pub fn try_all(forecasts: Forecasts, seed: Int) -> List<Attack> {
   claim every attack in result {
     attack.is_withstood(forecasts) and attack.scenario.seed == seed
+  }
+
+  claim every attack in result {
+    attack.was_played() and is_seated(attack.scenario.forecasters, forecasts.size, attack.seats)
   }
 
   claim every conduct: Conduct {
@@ -69,7 +89,7 @@ pub fn try_all(forecasts: Forecasts, seed: Int) -> List<Attack> {
 // one, so that it matters whether a late node is heard.
 fn with_faults(forecasts: Forecasts, conduct: Conduct, seats: Seats) -> List<Forecaster> {
   require conduct != :honest
-  claim is_full_strength(result, forecasts, conduct)
+  claim is_full_strength(result, forecasts, conduct), is_seated(result, forecasts.size, seats)
 
   highest = forecasts.max() else panic("there are at least three forecasts")
   faulty = List.filled((forecasts.size - 1) / 2, Forecaster { forecast: highest, conduct })

@@ -58,6 +58,12 @@ fn run(scenario: Scenario, shows_rounds: Bool) -> Answer uses nothing {
 fn attack(forecasts: Forecasts, seed: Int) -> Answer uses nothing {
   claim result.is_success
   claim attacks.try_all(forecasts, seed) called
+  claim before answer_for_attacks(tried) {
+    any attacks.try_all(given, given_seed) returned all {
+      given == forecasts and given_seed == seed and tried == all
+    }
+  }
+
   claim any answer_for_attacks(_) returned answer { answer == result }
 
   answer_for_attacks(attacks.try_all(forecasts, seed))

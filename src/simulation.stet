@@ -42,7 +42,7 @@ spec fn Scenario.are_honest_nodes(self, nodes: [Node], group: Network) -> Bool {
 }
 
 // The figure that all of these nodes publish, if there is one.
-spec fn common_figure(nodes: [Node]) -> Level? {
+pub spec fn common_figure(nodes: [Node]) -> Level? {
   if nodes.size > 0 and every node in nodes { node.figure() == nodes[0].figure() } {
     nodes[0].figure()
   } else {
