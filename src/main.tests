@@ -107,6 +107,21 @@ test "--rounds shows a faulty leader keeping nodes apart, and an honest one unit
   })
 }
 
+test "--rounds tells a tie-breaker from a range's ends, and an endorsed level from a locked one"
+    with scenarios {
+  rounds = """
+    round  leader  they send     each then has       node 2      node 3      node 4
+        1          forecasts     an estimate         205         195         205
+        2          estimates     a range             195..205    205..205    195..205
+        3          ranges        a tie-breaker       195         195         205
+        4       1  votes         a level to endorse  205         205         -
+        5       1  endorsements  a level             205         205         205 locked
+    """
+  with_tool(() => {
+    expect run_command("run --rounds 0:erratic 195 205 240 --seed 33").stdout.starts_with(rounds)
+  })
+}
+
 test "an attack shows the figure's rank under each kind of fault" with scenarios {
   expected = """
     7 nodes, 2 faulty (2 tolerated), 15 rounds
