@@ -75,9 +75,10 @@ The proofs carry on from the network to the commands:
 - The numbers for the "Guaranteed" line exist exactly when fewer than a third are faulty. The range has every level that's near the honest median, as defined above, and no other, and its ranks are those of the range's ends (src/promise.stet).
 - A figure's rank is its place among the sorted honest forecasts, with all of its ties (src/rank.stet).
 - Once a report has been written, the exit code is 0 exactly when the honest nodes agreed on a figure within their forecasts' range, and otherwise 1. So with fewer than a third faulty it's 0. Both commands still check the published figures on every run, and take their exit code from that check.
+- Once its command line has been read, neither command can panic while it runs the nodes or writes up its report (src/main.stet).
 - The exit code is 3 exactly when writing to standard output failed (src/main.stet).
 
-The proofs assume that honest nodes' messages arrive by the deadline, that nobody can send in another's name, and that memory doesn't run out. They stop at the values that the report is given, and don't rule out a panic while it's being put into words.
+The proofs assume that honest nodes' messages arrive by the deadline, that nobody can send in another's name, and that memory doesn't run out. They stop at the values that the report is given, and say nothing of its words.
 
 ## What's only tested
 - Reading the command line's words as forecasts, conducts and options.

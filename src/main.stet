@@ -41,6 +41,7 @@ spec fn Answer.has_exit_code(self, code: Int) -> Bool {
 
 // Neither command can read a clock or the machine's random numbers, so its answer always repeats.
 fn run(scenario: Scenario, shows_rounds: Bool) -> Answer uses nothing {
+  claim never panics
   claim if is_tolerable(scenario.members()) { result.is_success }
   claim any Scenario.run(played, _) returned nodes {
     played == scenario and result.is_success == scenario.are_agreed_in_range(nodes)
@@ -56,6 +57,7 @@ fn run(scenario: Scenario, shows_rounds: Bool) -> Answer uses nothing {
 }
 
 fn attack(forecasts: Forecasts, seed: Int) -> Answer uses nothing {
+  claim never panics
   claim result.is_success
   claim attacks.try_all(forecasts, seed) called
   claim before answer_for_attacks(tried) {
