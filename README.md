@@ -38,7 +38,7 @@ Guaranteed:       195 to 210 cm (rank 2 to 4)
 | late | follows the rules, but about half of its messages miss the 100 ms deadline |
 | silent | sends nothing |
 
-`attack` adds as many faulty nodes as can be fewer than a third, and seats them first, where they lead, and then last, where they don't. A run always repeats, and `--seed N` varies the late and erratic nodes. Time grows with the cube of the group: 1,000 nodes take about 8 seconds, and 2,000 about a minute.
+`attack` adds as many faulty nodes as can be fewer than a third, and seats them first, where they lead, and then last, where they don't. A run always repeats, and `--seed N` varies the late and erratic nodes. Time grows with the cube of the group: 1,000 nodes take about 8 seconds, and 2,000 about a minute. `attack` makes 14 runs, each with half as many nodes again as it has forecasts.
 
 The exit code is 0 if the honest nodes agree on a figure within their forecasts' range (for `attack`, under every fault), 1 if they don't, 2 for a wrong command line, and 3 if output was lost, whether a report or the help.
 

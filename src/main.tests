@@ -48,6 +48,18 @@ test "a run that has too many faults says what broke, and exits with 1" with sce
   })
 }
 
+test "with too many faults, an honest node that gives up misses its later deadlines"
+    with scenarios {
+  rows = """
+       3       200  honest            720
+       4       220  honest        nothing  missed a deadline at 1 honest node
+    """
+  with_tool(() => {
+    result = run_command("run 0:exaggerate 0:two-faced 200 220")
+    expect result.exit_code == 1 and result.stdout.contains(rows)
+  })
+}
+
 test "a node that can't be read is refused" with scenarios {
   node = each("2.5", "2:sly", "2:", ":late", "9223372036854775808")
   with_tool(() => {

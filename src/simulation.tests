@@ -25,6 +25,10 @@ test "any two faults among seven nodes move the figure by one place at most" {
   expect outcome_of(scenario) is :agreed(figure) and 195 <= figure <= 210
 }
 
+test "one fault among four nodes can move the figure a whole place, to the lowest forecast" {
+  expect outcome_of(attacked([100, 200, 300], [:downplay])) == :agreed(100)
+}
+
 test "a figure that all honest nodes begin with wins" (
   figure: Level,
   conducts: [Conduct; 3],
