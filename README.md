@@ -71,7 +71,8 @@ However many are faulty (src/deadlines.stet, src/network.stet and src/node.stet)
 
 The proofs carry on from the network to the commands:
 - The nodes and the seed that are read from the command line are the ones that are run. Each forecast and fault is handed over as given, the run reaches its last round without a panic, and its result is just the honest nodes (src/main.stet and src/simulation.stet).
-- `attack` runs every conduct with the faulty nodes seated first and then last, with the given honest forecasts and as many faults as are tolerated. Each time, the honest nodes publish one figure near their median, and that's the figure that the report is given (src/attacks.stet).
+- `attack` runs every conduct with the faulty nodes seated first and then last, with the given honest forecasts and as many faults as are tolerated. Each time, the honest nodes publish one figure near their median (src/attacks.stet).
+- Each report is written from the results of the runs that its command made (src/main.stet).
 - The numbers for the "Guaranteed" line exist exactly when fewer than a third are faulty. The range has every level that's near the honest median, as defined above, and no other, and its ranks are those of the range's ends (src/promise.stet).
 - A figure's rank is its place among the sorted honest forecasts, with all of its ties (src/rank.stet).
 - Once a report has been written, the exit code is 0 exactly when the honest nodes agreed on a figure within their forecasts' range, and otherwise 1. So with fewer than a third faulty it's 0. Both commands still check the published figures on every run, and take their exit code from that check.

@@ -47,6 +47,12 @@ fn run(scenario: Scenario, shows_rounds: Bool) -> Answer uses nothing {
     played == scenario and result.is_success == scenario.are_agreed_in_range(nodes)
   }
 
+  claim before report.of_run(shown, shown_nodes) {
+    any Scenario.run(played, _) returned nodes {
+      played == scenario and shown == scenario and shown_nodes == nodes
+    }
+  }
+
   var timeline = Timeline.new()
   nodes = scenario.run((round, seen) => if shows_rounds { timeline.record(round, seen) })
   rounds = if shows_rounds { "{timeline.text()}\n" } else { "" }
@@ -73,6 +79,7 @@ fn attack(forecasts: Forecasts, seed: Int) -> Answer uses nothing {
 
 fn answer_for_attacks(tried: [Attack]) -> Answer {
   claim result.is_success == every each in tried { each.outcome is :agreed(_) }
+  claim before report.of_attacks(shown) { shown == tried }
 
   Answer {
     text: report.of_attacks(tried),
