@@ -1,15 +1,10 @@
 # Notes
 
 ## Open questions about the spec
-- **How near is "near the honest median"?** The spec gives no number. We promise rule 4: with f faulty nodes, the figure is at most (f + 1) / 2 places from the middle of the sorted honest forecasts. With three honest nodes and one faulty, that's their whole range: `run 0:downplay 100 200 300` publishes 100.
-- **What happens when a third or more are faulty?** The spec promises nothing. The simulator still runs, says that nothing is guaranteed, and reports what broke. Two things may then surprise, and `run 0:exaggerate 0:two-faced 200 220` shows both:
-  - The "Figure" line says "none" unless all the honest nodes publish the same one, although some may have published a level outside the honest range, here 720. Only their rows show it. Should the line say so too?
-  - An honest node that gives up falls silent, so the others count it as faulty. That helps them to give up too. Should it announce that it has given up instead?
-- **Is a slow node as bad as a liar?** We read "a missed deadline counted as a fault" as yes. So one liar and one slow node among four are too many, and the other two may publish different figures without noticing: `run 0:exaggerate 210:late 200 220 --seed 6`. It takes seven nodes to withstand both.
-- **Must the figure be one of the honest forecasts?** We read "near the honest median" as no: it may be a whole number between two of them.
+- **Which line is bad in a bulletin's file that ends too soon?** The ticket only says so for a station without hours. If the file ends before its `nodes` line or its first station, we name the line after its last, so an empty file gets `line 1`.
 
 ## Rules that must always hold
-Rules 1 to 5 hold whenever fewer than a third of the nodes are faulty, whatever those nodes send. Rules 6 and 7 hold however many are faulty.
+Rules 1 to 5 hold whenever fewer than a third of the nodes are faulty, whatever those nodes send. Rules 6 to 10 hold however many are faulty.
 
 1. Every honest node publishes, and they all publish exactly the same whole number.
 2. The figure is never below the lowest honest forecast, or above the highest.
@@ -18,10 +13,18 @@ Rules 1 to 5 hold whenever fewer than a third of the nodes are faulty, whatever 
 5. An honest node is never counted as faulty by another.
 6. A message that misses its deadline is never used, and its sender is counted as faulty by the node that was waiting for it.
 7. Nobody can make a run longer: the number of rounds is fixed by the number of nodes.
+8. A bulletin never calls a station CLEAR if one of its hours has no figure, or has an honest median at or above the warning level.
+9. Every figure in a bulletin is the one that all of that hour's honest nodes publish, within their forecasts' range, and no other hour or station affects it.
+10. A bulletin never blames a node for an hour in which it was honest.
 
 ## Other rules that a user would notice
 - A level is any 64-bit integer. A negative one is below the datum.
 - The median of an even number of levels is the lower of the two in the middle.
+- Rule 4 is all that "near the honest median" means. With three honest nodes and one faulty, that's their whole range: `run 0:downplay 100 200 300` publishes 100.
+- The figure needn't be one of the honest forecasts. It may be a whole number between two of them.
+- A slow node is as bad as a liar, so it takes seven nodes to withstand one of each. Among four, the other two may publish different figures without noticing: `run 0:exaggerate 210:late 200 220 --seed 6`.
+- With a third or more faulty, `run` still runs, says that nothing is guaranteed, and reports what broke. Its "Figure" line says "none" unless all the honest nodes publish the same one, even if a row shows a level outside the honest range: `run 0:exaggerate 0:two-faced 200 220`.
+- An honest node that gives up stays silent, so the others count it as faulty.
 - A message that arrives exactly at the deadline is in time.
 - A node that missed one deadline stays counted as a fault, but its later messages are still heard.
 - Only the leader owes a suggestion, so no other node can miss that round's deadline.
@@ -32,3 +35,14 @@ Rules 1 to 5 hold whenever fewer than a third of the nodes are faulty, whatever 
 - A two-faced node tells the odd-numbered nodes the high level, and the even-numbered ones the low. So where the honest nodes sit decides how they're divided.
 - `run` needs at least one honest node. `attack` needs at least three forecasts, and gives its faulty nodes the highest of them as their own.
 - Ranks count from 1 at the lowest honest forecast. A figure that ties with several shows all of their ranks. The "Guaranteed" line's ranks take no account of ties, so a tied figure's ranks may reach beyond them.
+
+### In a bulletin
+- An hour has a figure exactly when fewer than a third of its entries are faulty. Any other hour names its faulty nodes, and counts toward nobody's missed deadlines.
+- Every hour is run with the same seed, so equal entries give equal figures.
+- A station's status is the first that fits: WARNING if a figure reaches the warning level, WATCH if the top of a guaranteed range does, UNKNOWN if an hour has no figure, and CLEAR.
+- The peak is the highest figure, at its earliest hour.
+- A node's missed deadlines count once for each hour, however many it missed and however many honest nodes saw it.
+- The file is UTF-8, and may begin with a byte order mark. A comment may hold any bytes.
+- Only spaces and tabs separate words. Names are compared byte for byte, and printed as they're written.
+- The hours ahead and the warning level are read as a forecast is: 64-bit integers, which may have a sign or leading zeros.
+- Below a station, any line that doesn't begin with `station` or `nodes` is taken for an hour line. So if a station's only hour line is malformed, the error names that line and not the station's.
