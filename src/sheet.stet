@@ -1,0 +1,123 @@
+// The file that a bulletin is made from: each node's forecast, for each station and hour.
+import ./levels { Level }
+import ./simulation { Forecaster }
+
+pub data Hour { ahead: Int, entries: List<Forecaster> }
+
+pub data Station { name: Text, warning_level: Level, hours: List<Hour> }
+
+// Every hour has an entry for each node, in the same order.
+pub data Sheet { nodes: List<Text>, stations: List<Station> }
+  where every station in stations { station.has_entries_for(nodes.size) }
+
+pub fn Station.has_entries_for(self, node_count: Int) -> Bool {
+  @hours.all(hour => hour.entries.size == node_count)
+}
+
+pub table Problem  | message: LogLine {
+  no_nodes         | "expected `nodes` and one or more names"
+  nodes_again      | "the nodes have been named already"
+  repeated_node    | "two nodes have the same name"
+  no_station       | "expected `station`, a name and a warning level in whole centimeters"
+  repeated_station | "an earlier station has the same name"
+  not_utf8         | "a name isn't UTF-8"
+  no_hours         | "the station has no hours"
+  bad_hour         | "expected the hours ahead, as a whole number from 0 up"
+  hour_not_rising  | "the hours ahead must rise within a station"
+  wrong_count      | "expected one entry for each node"
+  bad_entry        | "an entry must be whole centimeters, as in 210 or 210:late, or else -"
+}
+
+pub data BadLine { number: Int, problem: Problem }
+
+// Words stay as bytes until they're read, so that bad UTF-8 can't hide an earlier bad line.
+type Line { number: Int, first: [u8], rest: List<[u8]> }
+
+fn Line.error(self, problem: Problem) -> BadLine { BadLine { number: @number, problem } }
+
+// Fails with the first bad line.
+pub fn parse(contents: [u8]) -> Sheet {
+  (lines, end) = lines_of(contents)
+  heading = lines.first() else fail BadLine { number: end, problem: :no_nodes }
+  nodes = parse_nodes(heading)
+  if lines.size == 1 { fail BadLine { number: end, problem: :no_station } }
+
+  var stations = List<Station>(), names = Set<Text>(), rest = lines[1..]
+  while rest.first() is some(line) {
+    (name, warning_level) = parse_station(line)
+    if not names.add(name) { fail line.error(:repeated_station) }
+
+    below = rest[1..]
+    next = below.find_where(each => each.first == "station") else below.size
+
+    // A stray `nodes` line is bad too, but it's no hour, and the station's line comes before it.
+    if below[..next].all(each => each.first == "nodes") { fail line.error(:no_hours) }
+    stations.push(Station { name, warning_level, hours: parse_hours(below[..next], nodes.size) })
+    rest = below[next..]
+  }
+
+  Sheet { nodes, stations }
+}
+
+// Returns the lines that aren't blank or comments, and the number that comes after the last line.
+fn lines_of(contents: [u8]) -> (List<Line>, Int) {
+  var all = (contents.strip_prefix("\u{feff}") else contents).split('\n').list()
+  if all.last() is some(last) and last.is_empty() { _ = all.pop() }
+
+  var lines = List<Line>()
+  for index, text in all {
+    words = (text.strip_suffix("\r") else text)
+      .split_where(byte => byte is ' ' | '\t')
+      .filter(word => not word.is_empty())
+    if words.first() is some(first) and not first.starts_with("#") {
+      lines.push(Line { number: index + 1, first, rest: copy words[1..] })
+    }
+  }
+
+  (lines, all.size + 1)
+}
+
+fn parse_nodes(line: Line) -> List<Text> {
+  if line.first != "nodes" or line.rest.is_empty() { fail line.error(:no_nodes) }
+
+  var names = Set<Text>()
+  for word in line.rest {
+    name = word.utf8() else fail line.error(:not_utf8)
+    if not names.add(name) { fail line.error(:repeated_node) }
+  }
+
+  names.keys()
+}
+
+// Returns its name and its warning level.
+fn parse_station(line: Line) -> (Text, Level) {
+  if line.first == "nodes" { fail line.error(:nodes_again) }
+  if line.first != "station" or line.rest.size < 2 { fail line.error(:no_station) }
+
+  last = line.rest.size - 1
+  warning_level = line.rest[last].to_int() else fail line.error(:no_station)
+  words = line.rest[..last].map(word => word.utf8() else fail line.error(:not_utf8))
+  (words.join(" "), warning_level)
+}
+
+fn parse_hours(lines: [Line], node_count: Int) -> List<Hour> {
+  var hours = List<Hour>()
+  for line in lines {
+    if line.first == "nodes" { fail line.error(:nodes_again) }
+
+    ahead = line.first.to_int() else fail line.error(:bad_hour)
+    if ahead < 0 { fail line.error(:bad_hour) }
+    if hours.last() is some(last) and ahead <= last.ahead { fail line.error(:hour_not_rising) }
+    if line.rest.size != node_count { fail line.error(:wrong_count) }
+
+    entries = line.rest.map(word => parse_entry(word) else fail line.error(:bad_entry))
+    hours.push(Hour { ahead, entries })
+  }
+
+  hours
+}
+
+fn parse_entry(word: [u8]) -> Forecaster? {
+  if word == "-" { return Forecaster { forecast: 0, conduct: :silent } }
+  Forecaster.read(try word.utf8())
+}

@@ -1,0 +1,109 @@
+const one_hour = Sheet {
+  nodes: ["a", "b"],
+  stations: [
+    Station {
+      name: "Pier 7",
+      warning_level: -20,
+      hours: [
+        Hour {
+          ahead: 6,
+          entries: [
+            Forecaster { forecast: 0, conduct: :silent },
+            Forecaster { forecast: -35, conduct: :two_faced },
+          ],
+        },
+      ],
+    },
+  ],
+}
+
+test "spacing, line endings and comments make no difference" {
+  text = each(
+    "nodes a b\nstation Pier 7 -20\n6 - -35:two-faced\n",
+    "nodes a b\nstation Pier 7 -20\n6 0:silent -35:two-faced",
+    "nodes a b\r\n\r\nstation Pier 7 -20\r\n6 - -35:two-faced\r\n",
+    " nodes\ta  b \n \t\n\tstation Pier \t 7 -20\t\n  6 -\t-35:two-faced \n\n",
+    "#nodes c\nnodes a b\n# station X 1\nstation Pier 7 -20\n\t# 0 1 2\n6 - -35:two-faced\n#",
+    "\u{feff}nodes a b\nstation Pier 7 -020\n+06 - -35:two-faced\n",
+  )
+  expect parse(text) == one_hour
+}
+
+test "a name may be a keyword or a number, and only spaces and tabs end it" {
+  sheet = parse("nodes nodes #2 A a b\u{c}c\nstation station  Ærø 1 2\n0 1 2 3 4 5\n")
+  expect sheet.nodes == ["nodes", "#2", "A", "a", "b\u{c}c"]
+  expect sheet.stations.map(station => (station.name[..], station.warning_level))
+    == [("station Ærø 1", 2)]
+}
+
+test "the error has the first bad line, counting every line" {
+  (text, number, problem) = each(
+    ("", 1, Problem.no_nodes),
+    ("# nothing\n\n", 3, Problem.no_nodes),
+    ("\nnodes\nstation X 1\n0\n", 2, Problem.no_nodes),
+    ("station X 1\nnodes a\n0 1\n", 1, Problem.no_nodes),
+    ("nodes a b a\nstation X 1\n0 1 2 3\n", 1, Problem.repeated_node),
+    ("nodes a\nnodes b\nstation X 1\n0 1\n", 2, Problem.nodes_again),
+    ("nodes a\nstation X 1\nnodes a\n0 1\n", 3, Problem.nodes_again),
+    ("nodes a\nstation X 1\n0 1\nnodes a\n", 4, Problem.nodes_again),
+    ("nodes a", 2, Problem.no_station),
+    ("nodes a\n# nothing\n", 3, Problem.no_station),
+    ("nodes a b\n0 1 2\nstation X 1\n0 1 2\n", 2, Problem.no_station),
+    ("nodes a\nstation\n0 1\n", 2, Problem.no_station),
+    ("nodes a\nstation 300\n0 1\n", 2, Problem.no_station),
+    ("nodes a\nstation X Y\n0 1\n", 2, Problem.no_station),
+    ("nodes a\nstation X 2.5\n0 1\n", 2, Problem.no_station),
+    ("nodes a\nstation X Y 1\n0 1\nstation X\t Y 2\nx\n", 4, Problem.repeated_station),
+    ("nodes a\nstation X 1\n# nothing\n", 2, Problem.no_hours),
+    ("nodes a\nstation X 1\nstation\n", 2, Problem.no_hours),
+    ("nodes a\nstation X 1\nnodes a\nstation Y 1\n0 1\n", 2, Problem.no_hours),
+    ("nodes a\nstation X 1\n-1 1\n", 3, Problem.bad_hour),
+    ("nodes a\nstation X 1\n1.5 1\n", 3, Problem.bad_hour),
+    ("nodes a\nstation X 1\n9223372036854775808 1\n", 3, Problem.bad_hour),
+    ("nodes a\nstation X 1\n0 1\nStation Y 1\n", 4, Problem.bad_hour),
+    ("nodes a\nstation X 1\n6 1\n6 1\n", 4, Problem.hour_not_rising),
+    ("nodes a\r\nstation X 1\r\n0 1\r\n6 1\r\n\r\n5 1\r\n", 6, Problem.hour_not_rising),
+    ("nodes a\nstation X 1\n0\n", 3, Problem.wrong_count),
+    ("nodes a\nstation X 1\n0 1 # high\n", 3, Problem.wrong_count),
+    ("nodes a\nstation X 1\n0 1:sly\n", 3, Problem.bad_entry),
+    ("nodes a\nstation X 1\n0 -:late\n", 3, Problem.bad_entry),
+    ("nodes a\nstation X 1\n0 1\r \n", 3, Problem.bad_entry),
+  )
+  expect parse(text) fails BadLine(bad) and bad == BadLine { number, problem }
+}
+
+// Puts a byte that's never in UTF-8 in place of each question mark.
+fn with_bad_bytes(text: Str) -> List<u8> {
+  text.bytes.map(byte => if byte == '?' { 0xff } else { byte })
+}
+
+test "bad UTF-8 spoils only its own line, and not a comment" {
+  expect parse(with_bad_bytes("#?\nnodes a b\nstation Pier 7 -20\n6 - -35:two-faced")) == one_hour
+
+  (text, number, problem) = each(
+    ("nodes a?\nstation X 1\n0 1\n", 1, Problem.not_utf8),
+    ("nodes a\nstation X? 1\n0 1\n", 2, Problem.not_utf8),
+    ("nodes a\nstation X 1\n0 1?\n", 3, Problem.bad_entry),
+    ("nodes a\nstation X 1\nstation Y? 1\n0 1\n", 2, Problem.no_hours),
+  )
+  expect parse(with_bad_bytes(text)) fails BadLine(bad) and bad == BadLine { number, problem }
+}
+
+type Rows = List<[Forecaster; 3]> where 1 <= it.size <= 4
+type Tables = List<(Level, Rows)> where 1 <= it.size <= 4
+
+test "a sheet reads back from its text" (tables: Tables) {
+  var text = "nodes a b c\n", stations = List<Station>()
+  for place, (warning_level, rows) in tables {
+    text += "station Pier {place} {warning_level}\n"
+    var hours = List<Hour>()
+    for ahead, entries in rows {
+      text += "{ahead} {entries[0]} {entries[1]} {entries[2]}\n"
+      hours.push(Hour { ahead, entries: copy entries[..] })
+    }
+
+    stations.push(Station { name: "Pier {place}", warning_level, hours })
+  }
+
+  expect parse(text) == Sheet { nodes: ["a", "b", "c"], stations }
+}
