@@ -29,3 +29,16 @@ fn figure_for(entries: [Forecaster], seed: Int) -> Figure? {
   missed_deadline = List.filled_by(entries.size, id => nodes.any(node => node.missed_deadline[id]))
   Figure { level, guaranteed: promise.levels, missed_deadline }
 }
+
+pub fn Reading.reaches(self, level: Level) -> Bool {
+  @figure is some(figure) and figure.level >= level
+}
+
+// Liars may have pulled the figure down from anywhere in its guaranteed range.
+pub fn Reading.may_reach(self, level: Level) -> Bool {
+  @figure is some(figure) and figure.guaranteed.high >= level
+}
+
+pub fn Reading.blames(self, id: Size) -> Bool {
+  @figure is some(figure) and figure.missed_deadline[id]
+}

@@ -1,0 +1,45 @@
+import ./sheet { parse }
+
+fn bulletin_of(stations: Str) -> Bulletin { from_sheet(parse("nodes a b c d\n{stations}"), 1) }
+
+// The warning level is 200, and the rows are 6 hours apart.
+fn outlook_of(rows: [Str]) -> Outlook {
+  var text = "station Harwich 200\n"
+  for place, row in rows { text += "{6 * place} {row}\n" }
+  bulletin_of(text).outlooks[0]
+}
+
+const low = "0:exaggerate 150 160 199"
+const at_level = "200 200 200 200"
+const high = "250 250 250 250"
+const hidden = "0:downplay 100 200 200"  // The figure is 100, though the honest median is 200.
+const lost = "- - 900 900"
+
+test "a station's status is the first that fits, from the first hour that does" {
+  expect outlook_of([low, at_level, high]).status() == :warning(6)
+  expect outlook_of([lost, hidden, high]).status() == :warning(12)
+  expect outlook_of([lost, low, hidden, hidden]).status() == :watch(12)
+  expect outlook_of([low, lost]).status() == :unknown
+  expect outlook_of([low, low]).status() == :clear
+}
+
+test "the peak is the highest figure, at its earliest hour" {
+  expect outlook_of([low, high, at_level, high]).peak() == Peak { level: 250, ahead: 6 }
+  expect outlook_of([lost, hidden, low]).peak() == Peak { level: 160, ahead: 12 }
+  expect outlook_of([lost, "-9 -9 -9 -9"]).peak() == Peak { level: -9, ahead: 6 }
+  expect outlook_of([lost, lost]).peak() is none
+}
+
+test "missed deadlines count the hours with a figure, at every station" {
+  bulletin = bulletin_of("""
+    station Wick 300
+    0 - 1 2 3
+    1 - - 2 3
+    2 1 2 0:two-faced 3
+    station Leith 300
+    0 1:late 1 2 3
+    1 1 2 3 -
+    """)
+  expect List.filled_by(4, id => bulletin.missed_hours(id)) == [2, 0, 0, 1]
+  expect not bulletin.is_complete() and bulletin.outlooks[1].is_complete()
+}
