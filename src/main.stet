@@ -1,9 +1,12 @@
-// The command line. This is the only module that reads arguments or prints.
+// The command line. This is the only module that reads arguments or files, or prints.
 import cli
 import io
 import ./attacks { Attack, Forecasts }
+import ./bulletin { from_sheet }
+import ./bulletin_report { of_bulletin }
 import ./network { is_tolerable }
 import ./report
+import ./sheet { BadLine, Sheet, parse }
 import ./simulation { Forecaster, Scenario }
 import ./timeline { Timeline }
 
@@ -13,7 +16,9 @@ import ./timeline { Timeline }
 type Command =
   | run(nodes: Forecasters, RunOptions)  // run these nodes, which lead in this order
   // add faulty nodes of each kind to these honest ones
-  | attack(forecasts: Forecasts, AttackOptions)
+  | attack(forecasts: Forecasts, SeedOptions)
+  // publish figures, peaks and warnings for a file's stations
+  | bulletin(file: cli.File, SeedOptions)
 
 type Forecasters = List<Forecaster>
   where it.any(forecaster => forecaster.is_honest()), "needs at least one honest node"
@@ -23,15 +28,16 @@ data RunOptions {
   rounds: Bool,   // show what each honest node made of each round
 }
 
-data AttackOptions {
+data SeedOptions {
   seed: Int = 1,  // decides what late and erratic nodes do
 }
 
 Command is cli.Cli
-AttackOptions is cli.Cli
+SeedOptions is cli.Cli
 RunOptions is cli.Cli
 
 // What to print, and whether the honest nodes agreed on a figure within their forecasts' range.
+// For a bulletin, that has to be so in every hour.
 data Answer { text: Text, is_success: Bool }
 
 // Lost output overrides either answer.
@@ -39,7 +45,7 @@ spec fn Answer.has_exit_code(self, code: Int) -> Bool {
   code == if io.write_stdout failed _ { 3 } else if @is_success { 0 } else { 1 }
 }
 
-// Neither command can read a clock or the machine's random numbers, so its answer always repeats.
+// No command can read a clock or the machine's random numbers, so its answer always repeats.
 fn run(scenario: Scenario, shows_rounds: Bool) -> Answer uses nothing {
   claim never panics
   claim if is_tolerable(scenario.members()) { result.is_success }
@@ -87,35 +93,40 @@ fn answer_for_attacks(tried: [Attack]) -> Answer {
   }
 }
 
-fn main() -> u8 {
-  claim before cli.parse<Command>(_, words) {
-    any Env.args() returned given { words == given.map(word => word[..]) }
-  }
+fn publish(sheet: Sheet, seed: Int) -> Answer uses nothing {
+  bulletin = from_sheet(sheet, seed)
+  Answer { text: of_bulletin(bulletin), is_success: bulletin.is_complete() }
+}
 
+fn main() -> u8 {
   claim before run(scenario, _) {
-    any cli.parse<Command>(_, _) returned :run(nodes, options) {
+    any cli.read<Command> returned :run(nodes, options) {
       scenario.forecasters == nodes and scenario.seed == options.seed
     }
   }
 
   claim before attack(forecasts, seed) {
-    any cli.parse<Command>(_, _) returned :attack(given, options) {
+    any cli.read<Command> returned :attack(given, options) {
       forecasts == given and seed == options.seed
     }
   }
 
-  claim cli.parse<Command> failed _ or run called or attack called
+  claim cli.read<Command> failed _
+    or run called
+    or attack called
+    or io.read failed _
+    or parse failed _
+    or publish called
   claim every run(_, _) returned answer { answer.has_exit_code(result) }
   claim every attack(_, _) returned answer { answer.has_exit_code(result) }
 
   // There's one way to print and one way to end, so all lost output gets the same exit code.
   claim (result == 3) == (io.write_stdout failed _)
-  claim never uses Console except [io.write_stdout]
-  claim never uses Stdout except [io.write_stdout]
-  claim never uses Exit
+  claim never uses Stdout except [io.write_stdout, cli.read]
+  claim Console.print never called, Console.line never called, Exit.quit never called
 
-  // `cli.read` would print the help and end the program by itself.
-  command = cli.parse<Command>("surge", Env.args().map(word => word[..])) catch e {
+  // By default, `cli.read` would print the help and end the program by itself.
+  command = cli.read<Command>("surge", prints_help: false) catch e {
     if e.reason != :help { return io.report(2, "surge: {e} (see --help)") }
     return print(e.help.map(line => "{line.unquoted()}\n").join(""), 0)
   }
@@ -123,6 +134,14 @@ fn main() -> u8 {
   answer = match command {
     :run(forecasters, options) => run(Scenario { forecasters, seed: options.seed }, options.rounds)
     :attack(forecasts, options) => attack(forecasts, options.seed)
+    :bulletin(file, options) => {
+      contents = io.read(file.path()) catch e { return io.report(2, "surge: {e}") }
+      sheet = parse(contents) catch BadLine(bad) {
+        return io.report(2, "surge: {file}: line {bad.number}: {bad.problem.message}")
+      }
+
+      publish(sheet, options.seed)
+    }
   }
 
   print(answer.text, if answer.is_success { 0 } else { 1 })

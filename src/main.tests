@@ -1,5 +1,5 @@
 // These tests run the real main on a simulated machine.
-import server/scenarios { CommandResult, run_command, start_command }
+import server/scenarios { CommandResult, run_command, start_command, write_file }
 import ./faults { Conduct }
 import ./simulation { Outcome }
 
@@ -86,8 +86,19 @@ test "the help names every fault" with scenarios {
 }
 
 test "output that's lost is reported, with exit code 3" with scenarios {
-  command = each("run 1 2 3", "attack 1 2 3", "--help", "help", "run --help", "attack -h")
+  command = each(
+    "run 1 2 3",
+    "attack 1 2 3",
+    "--help",
+    "help",
+    "run --help",
+    "attack -h",
+    "bulletin whole.txt",
+    "bulletin gaps.txt",
+  )
   with_tool(() => {
+    write_file("whole.txt", "nodes a\nstation Rye 300\n0 1\n")
+    write_file("gaps.txt", "nodes a\nstation Rye 300\n0 -\n")
     tool = start_command(command)
     tool.close_output()
     expect tool.wait_for_exit(1s) == 3
@@ -231,5 +242,192 @@ test "a seed is any 64-bit integer" with scenarios {
       == CommandResult { exit_code: 2, stderr: "surge: --seed has to be an integer (see --help)\n" }
     expect run_command("{command} --seed 9223372036854775808")
       == CommandResult { exit_code: 2, stderr: "surge: --seed is out of range (see --help)\n" }
+  })
+}
+
+fn bulletin_from(contents: Str, options: Str = "") -> CommandResult {
+  write_file("surge.txt", contents)
+  run_command("bulletin {options} surge.txt")
+}
+
+test "a bulletin has each hour's figure, the warning, the peak and what to repair" with scenarios {
+  contents = """
+    nodes north south east west
+    station Hoek van Holland 300
+    0 210 220 215 0:exaggerate
+    6 305 330 310 -
+    12 280 290 - 285:late
+
+    """
+  expected = """
+    Hoek van Holland (300 cm): WARNING from +6h
+      +0h 215 cm (210 to 220)
+      +6h 310 cm (305 to 330)
+      +12h none, faulty: east west
+      peak at least 310 cm at +6h
+
+    Missed deadlines: west 1
+
+    """
+  with_tool(() => {
+    expect bulletin_from(contents) == CommandResult { exit_code: 1, stdout: expected }
+  })
+}
+
+test "a station is on watch if liars could be hiding a flood" with scenarios {
+  contents = """
+    nodes a b c d
+    station Harwich 200
+    0 0:downplay 90 100 110
+    3 0:downplay 100 200 300
+    6 0:downplay 100 150 250
+    station Cromer 200
+    0 0:exaggerate 150 160 199
+    3 160 160 160 160
+    station Lowestoft 200
+    0 150 160 200 210
+    3 200 200 200 200
+    6 240 250 260 270
+
+    """
+  expected = """
+    Harwich (200 cm): WATCH from +3h
+      +0h 90 cm (90 to 110)
+      +3h 100 cm (100 to 300)
+      +6h 100 cm (100 to 250)
+      peak 100 cm at +3h
+
+    Cromer (200 cm): CLEAR
+      +0h 160 cm (150 to 199)
+      +3h 160 cm (160 to 160)
+      peak 160 cm at +0h
+
+    Lowestoft (200 cm): WARNING from +3h
+      +0h 160 cm (160 to 200)
+      +3h 200 cm (200 to 200)
+      +6h 250 cm (250 to 260)
+      peak 250 cm at +6h
+
+    Missed deadlines: none
+
+    """
+  with_tool(() => {
+    expect bulletin_from(contents) == CommandResult { stdout: expected }
+  })
+}
+
+test "an hour with a third or more faulty has no figure, and blames nobody" with scenarios {
+  contents = """
+    nodes a b c d
+    station Whitby 300
+    0 100 100 100 100
+    6 400 400 400:late 400:late
+    station Leith 300
+    0 - - - -
+    station Wick 300
+    0 - 0:two-faced 250 260
+    6 - 250 260 300
+    12 250 260 270 -
+    18 - 200 210 220
+
+    """
+  expected = """
+    Whitby (300 cm): UNKNOWN
+      +0h 100 cm (100 to 100)
+      +6h none, faulty: c d
+      peak at least 100 cm at +0h
+
+    Leith (300 cm): UNKNOWN
+      +0h none, faulty: a b c d
+      peak unknown
+
+    Wick (300 cm): WATCH from +6h
+      +0h none, faulty: a b
+      +6h 260 cm (250 to 300)
+      +12h 260 cm (250 to 270)
+      +18h 210 cm (200 to 220)
+      peak at least 260 cm at +6h
+
+    Missed deadlines: a 2, d 1
+
+    """
+  with_tool(() => {
+    expect bulletin_from(contents) == CommandResult { exit_code: 1, stdout: expected }
+  })
+}
+
+test "a bulletin's file may have tabs, CRLF, comments and levels below the datum" with scenarios {
+  contents = "# evening issue\r\n\r\nnodes\tsolo\r\nstation  Pier   7\t-20\r\n  # below the datum\r\n0 -35\r\n1\t-21\r\n120 -21"
+  expected = """
+    Pier 7 (-20 cm): CLEAR
+      +0h -35 cm (-35 to -35)
+      +1h -21 cm (-21 to -21)
+      +120h -21 cm (-21 to -21)
+      peak -21 cm at +1h
+
+    Missed deadlines: none
+
+    """
+  with_tool(() => {
+    expect bulletin_from(contents) == CommandResult { stdout: expected }
+  })
+}
+
+test "every hour of a bulletin is run with the same seed" with scenarios {
+  contents = """
+    nodes a b c d
+    station Dover 400
+    0 100:late 200 300 250
+    1 100:late 200 300 250
+    2 240 200 100:late 250
+    station Deal 400
+    0 100:late 200 300 250
+
+    """
+  expected = """
+    Dover (400 cm): CLEAR
+      +0h 200 cm (200 to 300)
+      +1h 200 cm (200 to 300)
+      +2h 200 cm (200 to 250)
+      peak 200 cm at +0h
+
+    Deal (400 cm): CLEAR
+      +0h 200 cm (200 to 300)
+      peak 200 cm at +0h
+
+    Missed deadlines: a 3, c 1
+
+    """
+  with_tool(() => {
+    expect bulletin_from(contents, "--seed 9") == CommandResult { stdout: expected }
+  })
+}
+
+test "a malformed file gets no bulletin, and its first bad line is named" with scenarios {
+  (contents, error) = each(
+    (
+      "nodes a b c d\n# morning\nstation Dover 300\n0 1 2 3 4\n\n6 1 2 3\n6 1 2 x 4\n",
+      "line 6: expected one entry for each node",
+    ),
+    (
+      "nodes a b\nstation Dover 300\n6 1 2\nstation Deal 300\n0 1 2\n0 1 2\n",
+      "line 6: the hours ahead must rise within a station",
+    ),
+    (
+      "nodes a b\nstation Dover 300\n0 1 2\nstation Deal 300\n# nothing yet\nstation Rye 300\n0 1 2\n",
+      "line 4: the station has no hours",
+    ),
+  )
+  with_tool(() => {
+    expect bulletin_from(contents)
+      == CommandResult { exit_code: 2, stderr: "surge: surge.txt: {error}\n" }
+  })
+}
+
+test "a file that can't be read gets no bulletin" with scenarios {
+  with_tool(() => {
+    expect run_command("bulletin missing.txt")
+      == CommandResult { exit_code: 2, stderr: "surge: \"missing.txt\": no such file or folder\n" }
+    expect run_command("bulletin").exit_code == 2
   })
 }
