@@ -431,3 +431,18 @@ test "a file that can't be read gets no bulletin" with scenarios {
     expect run_command("bulletin").exit_code == 2
   })
 }
+
+test "--seed gives a bulletin's hour the figure that it gives a run" with scenarios {
+  entries = each("100:late 200 300 250", "0:erratic 195 205 240")
+  with_tool(() => {
+    var figures = Set<Text>()
+    for options in [""] + List.filled_by(12, seed => "--seed {seed}") {
+      figure = "{lines_with("Figure", "run {options} {entries}")[0].words().list()[1]}"
+      figures.add(figure)
+      bulletin = bulletin_from("nodes a b c d\nstation Rye 1\n0 {entries}\n", options)
+      expect bulletin.stdout.contains("+0h {figure} cm")
+    }
+
+    expect figures.size > 1
+  })
+}

@@ -1,5 +1,5 @@
 #!/bin/sh
-# Runs the built program, $PROGRAM, on a large group and checks its exit codes.
+# Runs the built program, $PROGRAM, on a large group and a real bulletin, and checks its exit codes.
 set -eu
 
 expect_exit() {
@@ -41,11 +41,39 @@ if cmp -s first out; then
   exit 1
 fi
 
+# A real bulletin: 100 stations for 120 hours, from 13 nodes. Each hour's honest forecasts are the
+# nine levels around station + hour. Only from station 81 on does that reach the warning level.
+awk 'BEGIN {
+  print "nodes a b c d e f g h i j k l m"
+  for (station = 1; station <= 100; station++) {
+    print "station Pier", station, 200
+    for (hour = 0; hour < 120; hour++) {
+      line = hour " - - 0:exaggerate 0:downplay"
+      for (offset = -4; offset <= 4; offset++) line = line " " (station + hour + offset)
+      print line
+    }
+  }
+}' > surge.txt
+expect_exit 0 bulletin surge.txt
+[ "$(wc -l < out)" -eq 12301 ] || { echo "expected 123 lines for each station, and 1 more"; exit 1; }
+expect_text out 'Pier 78 (200 cm): CLEAR'
+expect_text out 'Pier 79 (200 cm): WATCH from +119h'
+expect_text out 'Pier 81 (200 cm): WARNING from +119h'
+expect_text out 'peak 219 cm at +119h'
+expect_text out 'Missed deadlines: a 12000, b 12000'
+
+echo '120 -' >> surge.txt
+expect_exit 2 bulletin surge.txt
+expect_text err 'line 12102:'
+expect_exit 2 bulletin .
+
+printf 'nodes a\nstation Rye 300\n0 -\n' > surge.txt
+expect_exit 1 bulletin surge.txt
 expect_exit 1 run 0:divisive 200 220
 expect_exit 2 run 2.5
 
 # With standard output closed, the report or the help is lost.
-for command in 'run 1 2 3' 'attack 1 2 3' --help; do
+for command in 'run 1 2 3' 'attack 1 2 3' 'bulletin surge.txt' --help; do
   code=0
   "$PROGRAM" $command >&- 2> err || code=$?
   [ "$code" = 3 ] || { echo "$command: expected exit code 3, but got $code"; exit 1; }

@@ -1,0 +1,118 @@
+// Compares the whole bulletin with one that's made by hand, as it used to be: by reading the report
+// of one run for each hour. It uses none of the bulletin's own helpers.
+import ./bulletin { from_sheet }
+import ./faults { Conduct }
+import ./report
+import ./sheet { parse }
+import ./simulation { Forecaster, Scenario }
+
+// There are few levels, so that figures tie with each other and with the warning level.
+type Small = Int where -3 <= it <= 3
+type NodeCount = Int where 1 <= it <= 7
+type Faults = List<(u8, Conduct)> where it.size <= 3
+data Row { forecasts: [Small; 7], faults: Faults }
+type Rows = List<Row> where 1 <= it.size <= 4
+type Stations = List<(Small, Rows)> where 1 <= it.size <= 3
+
+fn Row.entries(self, node_count: NodeCount) -> List<Forecaster> {
+  var entries = @forecasts[..node_count].map(forecast => Forecaster { forecast })
+  for (seat, conduct) in @faults { entries[Int(seat) % node_count].conduct = conduct }
+  entries
+}
+
+fn file_of(node_count: NodeCount, stations: Stations) -> Text {
+  var text = "nodes {List.filled_by(node_count, id => "n{id}").join(" ")}\n"
+  for place, (warning_level, rows) in stations {
+    text += "station Pier {place} {warning_level}\n"
+    for at, row in rows {
+      text += "{3 * at} {row.entries(node_count).map(entry => "{entry}").join(" ")}\n"
+    }
+  }
+
+  text
+}
+
+// Returns the numbers before "cm" on the line that has this label.
+fn levels_on(label: Str, run: Str) -> List<Int> {
+  line = run.lines().first_where(line => line.starts_with(label)) else panic("no {label} line")
+  line.cut_text("cm").0.words().filter_map(word => word.to_int())
+}
+
+// Adds this station's missed deadlines to `missed`.
+fn plain_section(
+  warning_level: Int,
+  hours: [List<Forecaster>],
+  seed: Int,
+  edit missed: [Int],
+) -> Text {
+  var lines = "", figures = List<(Int, Int)>(), warnings = List<Int>(), watches = List<Int>()
+  for at, forecasters in hours {
+    ahead = 3 * at
+    ids = List.filled_by(forecasters.size, id => id)
+    faulty = ids.filter(id => forecasters[id].conduct != :honest)
+    if 3 * faulty.size >= ids.size {
+      lines += "  +{ahead}h none, faulty: {faulty.map(id => "n{id}").join(" ")}\n"
+      continue
+    }
+
+    scenario = Scenario { forecasters, seed }
+    run = report.of_run(scenario, scenario.run((_, _) => {}))
+    figure = levels_on("Figure", run)[0]
+    ends = levels_on("Guaranteed", run)
+    top = ends[ends.size - 1]
+    lines += "  +{ahead}h {figure} cm ({ends[0]} to {top})\n"
+    figures.push((figure, ahead))
+    if figure >= warning_level { warnings.push(ahead) }
+    if top >= warning_level { watches.push(ahead) }
+    for id in ids {
+      if run.lines()[3 + id].contains("missed a deadline") { missed[id] += 1 }
+    }
+  }
+
+  has_gap = figures.size < hours.size
+  var status = if has_gap { "UNKNOWN" } else { "CLEAR" }
+  if watches.min() is some(ahead) { status = "WATCH from +{ahead}h" }
+  if warnings.min() is some(ahead) { status = "WARNING from +{ahead}h" }
+
+  var peak = "unknown"
+  if figures.sorted_by(((figure, ahead)) => (-figure, ahead)).first() is some((figure, ahead)) {
+    peak = "{if has_gap { "at least " } else { "" }}{figure} cm at +{ahead}h"
+  }
+
+  "({warning_level} cm): {status}\n{lines}  peak {peak}\n\n"
+}
+
+test "a bulletin says what one run for each hour would" (
+  node_count: NodeCount,
+  stations: Stations,
+  seed: Int,
+) {
+  var expected = "", missed = List.filled(node_count, 0)
+  for place, (warning_level, rows) in stations {
+    hours = rows.map(row => row.entries(node_count))
+    expected += "Pier {place} {plain_section(warning_level, hours, seed, edit missed)}"
+  }
+
+  counts = List
+    .filled_by(node_count, id => "n{id} {missed[id]}")
+    .filter(count => not count.ends_with(" 0"))
+  expected += "Missed deadlines: {if counts.is_empty() { "none" } else { counts.join(", ") }}\n"
+
+  bulletin = from_sheet(parse(file_of(node_count, stations)), seed)
+  expect of_bulletin(bulletin) == expected
+  expect bulletin.is_complete() == not expected.contains("faulty")
+}
+
+test "levels and hours may be at the ends of Int" {
+  (low, high) = (Int.min_value(), Int.max_value())
+  text = "nodes a b\nstation X {high}\n0 {low} {low}\n{high} {low} {high}\n"
+  expect of_bulletin(from_sheet(parse(text), 1)) == """
+    X ({high} cm): WATCH from +{high}h
+      +0h {low} cm ({low} to {low})
+      +{high}h {low} cm ({low} to {high})
+      peak {low} cm at +0h
+
+    Missed deadlines: none
+
+    """
+}
