@@ -1,6 +1,6 @@
 // What the "Guaranteed" line promises, which is proved to be just what the network guarantees.
 import ./levels { Level, Range }
-import ./network { is_near_median, is_tolerable }
+import ./network { is_near_median, is_not_too_high, is_tolerable }
 import ./rank { promised_ranks, sorted_counts }
 import ./simulation { Scenario }
 
@@ -19,6 +19,12 @@ pub fn promise_for(scenario: Scenario) -> Promise? {
   }
 
   claim if result is some(promise) {
+    every level: Level {
+      (level <= promise.levels.high) == is_not_too_high(scenario.members(), level)
+    }
+  }
+
+  claim if result is some(promise) {
     scenario.honest_forecasts().get(promise.first_rank - 1) == promise.levels.low
       and scenario.honest_forecasts().get(promise.last_rank - 1) == promise.levels.high
   }
@@ -30,6 +36,7 @@ pub fn promise_for(scenario: Scenario) -> Promise? {
   levels = Range { low: forecasts[first_rank - 1], high: forecasts[last_rank - 1] }
   prove every level: Level {
     levels.has(level) == is_near_median(scenario.members(), level)
+      and (level <= levels.high) == is_not_too_high(scenario.members(), level)
   } by {
     sorted_counts(forecasts, first_rank - 1, level)
     sorted_counts(forecasts, last_rank - 1, level)

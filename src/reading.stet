@@ -1,8 +1,9 @@
 // What a bulletin learns from one hour at one station.
 import ./levels { Level, Range }
+import ./network { is_not_too_high }
 import ./promise { promise_for }
 import ./sheet { Hour }
-import ./simulation { Forecaster, Scenario }
+import ./simulation { Forecaster, Scenario, common_figure }
 
 pub data Figure {
   level: Level,
@@ -12,22 +13,84 @@ pub data Figure {
 }
 
 // There's no figure if a third or more are faulty, even if the nodes would agree.
-pub data Reading { hour: Hour, figure: Figure? }
+pub type Reading { pub readonly hour: Hour, pub readonly figure: Figure? }
+  claim (@figure is not none) == has_few_faults(@hour.entries)
+  claim if @figure is some(figure) { figure.is_sound_for(@hour.entries) }
+
+pub spec fn has_few_faults(entries: [Forecaster]) -> Bool {
+  3 * entries.count(entry => entry.conduct != :honest) < entries.size
+}
+
+// At least half of the honest forecasts are at or above the level. That's so whenever their median
+// is, whichever of two middle forecasts is taken for it.
+pub spec fn honest_median_reaches(entries: [Forecaster], level: Level) -> Bool {
+  2 * entries.count(entry => entry.conduct == :honest and entry.forecast >= level)
+    >= entries.count(entry => entry.conduct == :honest)
+}
+
+// The figure is within the honest forecasts' range and its own guaranteed range, whose top is at or
+// above the honest median. No honest node is blamed.
+spec fn Figure.is_sound_for(self, entries: [Forecaster]) -> Bool {
+  any entry in entries { entry.conduct == :honest and entry.forecast <= @level }
+    and any entry in entries { entry.conduct == :honest and entry.forecast >= @level }
+    and @guaranteed.low <= @level <= @guaranteed.high
+    and every level: Level {
+      if honest_median_reaches(entries, level) { level <= @guaranteed.high }
+    }
+    and @missed_deadline.size == entries.size
+    and every id, entry in entries {
+      if entry.conduct == :honest { not @missed_deadline[id] }
+    }
+}
+
+// The figure isn't made up: it's what came of a run of just these entries, with this seed.
+spec fn Figure.was_played(self, entries: [Forecaster], seed: Int) -> Bool {
+  any Scenario.run(played, _) returned nodes {
+    played.forecasters == entries
+      and played.seed == seed
+      and common_figure(nodes) == @level
+      and promise_for(played)?.levels == @guaranteed
+      and every id, missed in @missed_deadline {
+        missed == any node in nodes { node.missed_deadline.get(id) == true }
+      }
+  }
+}
 
 // It's given nothing else and uses no port, so no other hour or station can affect it.
 pub fn reading_for(hour: Hour, seed: Int) -> Reading uses nothing {
+  claim never panics
+  claim terminates
+  claim result.hour == hour
+  claim if result.figure is some(figure) { figure.was_played(hour.entries, seed) }
+
   Reading { hour, figure: figure_for(hour.entries, seed) }
 }
 
 fn figure_for(entries: [Forecaster], seed: Int) -> Figure? {
+  claim (result is not none) == has_few_faults(entries)
+  claim if result is some(figure) { figure.is_sound_for(entries) }
+  claim if result is some(figure) { figure.was_played(entries, seed) }
+
   if not entries.any(entry => entry.is_honest()) { return none }
 
   scenario = Scenario { forecasters: entries, seed }
   promise = try promise_for(scenario)
+  prove every level: Level {
+    if honest_median_reaches(entries, level) { level <= promise.levels.high }
+  } by {
+    honest_median_is_not_too_high(scenario, level)
+  }
+
   nodes = scenario.run((_, _) => {})
   :agreed(level) = scenario.outcome(nodes) else panic("fewer than a third are faulty")
   missed_deadline = List.filled_by(entries.size, id => nodes.any(node => node.missed_deadline[id]))
   Figure { level, guaranteed: promise.levels, missed_deadline }
+}
+
+proof fn honest_median_is_not_too_high(scenario: Scenario, level: Level) {
+  claim if honest_median_reaches(scenario.forecasters, level) {
+    is_not_too_high(scenario.members(), level)
+  }
 }
 
 pub fn Reading.reaches(self, level: Level) -> Bool {

@@ -1,6 +1,6 @@
 // Runs one scenario, and judges what the honest nodes published.
 import ./faults { Adversary, Conduct }
-import ./guarantees { all_publish_one_figure, figure_is_near_median }
+import ./guarantees { all_publish_one_figure, figure_is_near_median, honest_node_is_never_blamed }
 import ./levels { Level, Range }
 import ./network { Faulty, Member, Network, fault_count, is_near_median, is_tolerable }
 import ./node { Node }
@@ -58,6 +58,12 @@ pub spec fn Scenario.are_agreed_in_range(self, nodes: [Node]) -> Bool {
   common_figure(nodes) is some(figure)
     and any each in @forecasters { each.conduct == :honest and each.forecast <= figure }
     and any each in @forecasters { each.conduct == :honest and each.forecast >= figure }
+}
+
+pub spec fn Scenario.blames_only_faults(self, node: Node) -> Bool {
+  every id, each in @forecasters {
+    if each.conduct == :honest { node.missed_deadline.get(id) == false }
+  }
 }
 
 spec fn Scenario.has_honest_forecast(self, level: Level) -> Bool {
@@ -124,6 +130,11 @@ pub fn Scenario.run(self, watch: fn(Round, [Node])) -> List<Node> {
 
   // So the guarantees hold of the result.
   claim if is_tolerable(@members()) { @are_agreed_near_median(result) }
+  claim if is_tolerable(@members()) {
+    every node in result { @blames_only_faults(node) }
+  }
+
+  claim every node in result { node.missed_deadline.size == @forecasters.size }
 
   members =
     @forecasters.map(each => Member { forecast: each.forecast, is_faulty: not each.is_honest() })
@@ -142,6 +153,7 @@ pub fn Scenario.run(self, watch: fn(Round, [Node])) -> List<Node> {
 
   honest_nodes = @honest_among(group.nodes)
   proof honest_nodes_agree(self, group, honest_nodes)
+  proof honest_nodes_blame_only_faults(self, group, honest_nodes)
   honest_nodes
 }
 
@@ -154,6 +166,23 @@ proof fn honest_nodes_agree(scenario: Scenario, group: Network, nodes: [Node]) {
     figure_is_near_median(group, nodes[0].id)
     prove every node in nodes { node.figure() == nodes[0].figure() } by {
       all_publish_one_figure(group, nodes[0].id, node.id)
+    }
+  }
+}
+
+proof fn honest_nodes_blame_only_faults(scenario: Scenario, group: Network, nodes: [Node]) {
+  require scenario.are_honest_nodes(nodes, group)
+  claim if is_tolerable(group.members) {
+    every node in nodes { scenario.blames_only_faults(node) }
+  }
+
+  if is_tolerable(group.members) {
+    prove every node in nodes { scenario.blames_only_faults(node) } by {
+      prove every id, each in scenario.forecasters {
+        if each.conduct == :honest { node.missed_deadline.get(id) == false }
+      } by {
+        if each.conduct == :honest { honest_node_is_never_blamed(group, node.id, id) }
+      }
     }
   }
 }
