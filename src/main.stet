@@ -5,6 +5,7 @@ import ./attacks { Attack, Forecasts }
 import ./bulletin { from_sheet }
 import ./bulletin_report { of_bulletin }
 import ./network { is_tolerable }
+import ./reading { has_few_faults }
 import ./report
 import ./sheet { BadLine, Sheet, parse }
 import ./simulation { Forecaster, Scenario }
@@ -94,6 +95,14 @@ fn answer_for_attacks(tried: [Attack]) -> Answer {
 }
 
 fn publish(sheet: Sheet, seed: Int) -> Answer uses nothing {
+  claim never panics
+  claim result.is_success == every station in sheet.stations {
+    every hour in station.hours { has_few_faults(hour.entries) }
+  }
+
+  claim before of_bulletin(shown) { shown.is_from(sheet, seed) }
+  claim any of_bulletin(_) returned text { text == result.text }
+
   bulletin = from_sheet(sheet, seed)
   Answer { text: of_bulletin(bulletin), is_success: bulletin.is_complete() }
 }
@@ -111,6 +120,14 @@ fn main() -> u8 {
     }
   }
 
+  claim before publish(sheet, seed) {
+    any cli.read<Command> returned :bulletin(_, options) { seed == options.seed }
+      and any parse(given) returned parsed {
+        sheet == parsed and any io.read returned contents { given == contents }
+      }
+  }
+
+  claim if io.read failed _ or parse failed _ { result == 2 and io.write_stdout never called }
   claim cli.read<Command> failed _
     or run called
     or attack called
@@ -119,6 +136,7 @@ fn main() -> u8 {
     or publish called
   claim every run(_, _) returned answer { answer.has_exit_code(result) }
   claim every attack(_, _) returned answer { answer.has_exit_code(result) }
+  claim every publish(_, _) returned answer { answer.has_exit_code(result) }
 
   // There's one way to print and one way to end, so all lost output gets the same exit code.
   claim (result == 3) == (io.write_stdout failed _)

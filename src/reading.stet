@@ -103,5 +103,8 @@ pub fn Reading.may_reach(self, level: Level) -> Bool {
 }
 
 pub fn Reading.blames(self, id: Size) -> Bool {
+  require id < @hour.entries.size
+  claim if result { @figure is not none and @hour.entries[id].conduct != :honest }
+
   @figure is some(figure) and figure.missed_deadline[id]
 }

@@ -37,6 +37,8 @@ fn Line.error(self, problem: Problem) -> BadLine { BadLine { number: @number, pr
 
 // Fails with the first bad line.
 pub fn parse(contents: [u8]) -> Sheet {
+  claim never panics
+
   (lines, end) = lines_of(contents)
   heading = lines.first() else fail BadLine { number: end, problem: :no_nodes }
   nodes = parse_nodes(heading)
@@ -44,6 +46,8 @@ pub fn parse(contents: [u8]) -> Sheet {
 
   var stations = List<Station>(), names = Set<Text>(), rest = lines[1..]
   while rest.first() is some(line) {
+    invariant every station in stations { station.has_entries_for(nodes.size) }
+
     (name, warning_level) = parse_station(line)
     if not names.add(name) { fail line.error(:repeated_station) }
 
@@ -101,6 +105,10 @@ fn parse_station(line: Line) -> (Text, Level) {
 }
 
 fn parse_hours(lines: [Line], node_count: Int) -> List<Hour> {
+  claim if succeeds {
+    every hour in result { hour.entries.size == node_count }
+  }
+
   var hours = List<Hour>()
   for line in lines {
     if line.first == "nodes" { fail line.error(:nodes_again) }
