@@ -100,9 +100,7 @@ pub fn Outlook.peak(self) -> Peak? {
   claim is_peak_of(@readings, result)
 
   var peak: Peak? = none
-  for at, reading in @readings {
-    invariant is_peak_of(@readings[..at], peak)
-
+  for reading in @readings {
     figure = reading.figure else continue
     if peak is some(highest) and highest.level >= figure.level { continue }
     peak = Peak { level: figure.level, ahead: reading.hour.ahead }

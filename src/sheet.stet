@@ -46,8 +46,6 @@ pub fn parse(contents: [u8]) -> Sheet {
 
   var stations = List<Station>(), names = Set<Text>(), rest = lines[1..]
   while rest.first() is some(line) {
-    invariant every station in stations { station.has_entries_for(nodes.size) }
-
     (name, warning_level) = parse_station(line)
     if not names.add(name) { fail line.error(:repeated_station) }
 

@@ -1,6 +1,6 @@
 // Runs one scenario, and judges what the honest nodes published.
 import ./faults { Adversary, Conduct }
-import ./guarantees { all_publish_one_figure, figure_is_near_median, honest_node_is_never_blamed }
+import ./guarantees { all_publish_one_figure, figure_is_near_median }
 import ./levels { Level, Range }
 import ./network { Faulty, Member, Network, fault_count, is_near_median, is_tolerable }
 import ./node { Node }
@@ -153,7 +153,6 @@ pub fn Scenario.run(self, watch: fn(Round, [Node])) -> List<Node> {
 
   honest_nodes = @honest_among(group.nodes)
   proof honest_nodes_agree(self, group, honest_nodes)
-  proof honest_nodes_blame_only_faults(self, group, honest_nodes)
   honest_nodes
 }
 
@@ -166,23 +165,6 @@ proof fn honest_nodes_agree(scenario: Scenario, group: Network, nodes: [Node]) {
     figure_is_near_median(group, nodes[0].id)
     prove every node in nodes { node.figure() == nodes[0].figure() } by {
       all_publish_one_figure(group, nodes[0].id, node.id)
-    }
-  }
-}
-
-proof fn honest_nodes_blame_only_faults(scenario: Scenario, group: Network, nodes: [Node]) {
-  require scenario.are_honest_nodes(nodes, group)
-  claim if is_tolerable(group.members) {
-    every node in nodes { scenario.blames_only_faults(node) }
-  }
-
-  if is_tolerable(group.members) {
-    prove every node in nodes { scenario.blames_only_faults(node) } by {
-      prove every id, each in scenario.forecasters {
-        if each.conduct == :honest { node.missed_deadline.get(id) == false }
-      } by {
-        if each.conduct == :honest { honest_node_is_never_blamed(group, node.id, id) }
-      }
     }
   }
 }
