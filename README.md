@@ -1,6 +1,6 @@
 # surge
 
-Forecast nodes agree on one storm surge level, in whole centimeters, although some of them may be broken or lying. This program has the rules that each node follows, a simulated network, and a command that attacks the nodes and shows the figure's rank among the honest forecasts.
+Forecast nodes agree on one storm surge level, in whole centimeters, although some of them may be broken or lying. This program has the rules that each node follows, a simulated network, and a command that attacks the nodes and shows the figure's rank among the honest forecasts, or publishes a whole bulletin with peaks and warnings.
 
 ## Running it
 Build it with `stet build`, which writes tmp/main. A node is its forecast, and a faulty one has a conduct too:
@@ -42,6 +42,41 @@ Guaranteed:       195 to 210 cm (rank 2 to 4)
 
 The exit code is 0 if the honest nodes agree on a figure within their forecasts' range (for `attack`, under every fault), 1 if they don't, 2 for a wrong command line, and 3 if output was lost, whether a report or the help.
 
+## A whole bulletin
+`bulletin [--seed N] FILE` makes one run for each hour at each station:
+
+```
+$ cat surge.txt
+nodes north south east west
+station Hoek van Holland 300
+0 210 220 215 0:exaggerate
+6 305 330 310 -
+12 280 290 - 285:late
+$ tmp/main bulletin surge.txt
+Hoek van Holland (300 cm): WARNING from +6h
+  +0h 215 cm (210 to 220)
+  +6h 310 cm (305 to 330)
+  +12h none, faulty: east west
+  peak at least 310 cm at +6h
+
+Missed deadlines: west 1
+```
+
+The `nodes` line comes first, with distinct names. Each station has a distinct name, its warning level, and one or more hour lines. Those have the hours ahead, which rise from 0 or more, and an entry for each node. An entry is written as for `run`, or is `-`, which means `0:silent`. Words are separated by spaces or tabs, lines may end in CRLF, and blank lines and those whose first word begins with `#` are skipped.
+
+An hour's figure is what `run` publishes for its entries with the same seed, and the brackets are that run's guaranteed range. With a third or more faulty, it has no figure and names its faulty nodes. A station's status is the first that fits:
+
+| Status | When |
+|-|-|
+| WARNING from +Nh | a figure is at or above the warning level, first at hour N |
+| WATCH from +Nh | the top of a guaranteed range is, so liars could be hiding a flood |
+| UNKNOWN | an hour has no figure |
+| CLEAR | otherwise |
+
+The peak is the highest figure, at its earliest hour. It says `at least` if an hour has no figure, and is `unknown` if none has one. The last line counts, for each node, the hours with a figure in which an honest node saw it miss a deadline.
+
+The exit code is 0 if every hour has a figure, whatever the warnings, and otherwise 1. It's 2 for a wrong command line or a file that's unreadable or malformed, when the error names the first bad line, and 3 if output was lost. 100 stations for 120 hours from 13 nodes take about half a second. The program can read no file but the one that it's given.
+
 ## How the nodes agree
 Of n nodes, t = (n − 1) / 3 may be faulty, rounded down, and n − t are a quorum. In the first three rounds, each node:
 1. sends its **forecast**, and takes the median of what it hears as its level;
@@ -75,15 +110,24 @@ The proofs carry on from the network to the commands:
 - Each report is written from the results of the runs that its command made (src/main.stet).
 - The numbers for the "Guaranteed" line exist exactly when fewer than a third are faulty. The range has every level that's near the honest median, as defined above, and no other, and its ranks are those of the range's ends (src/promise.stet).
 - A figure's rank is its place among the sorted honest forecasts, with all of its ties (src/rank.stet).
-- Once a report has been written, the exit code is 0 exactly when the honest nodes agreed on a figure within their forecasts' range, and otherwise 1. So with fewer than a third faulty it's 0. Both commands still check the published figures on every run, and take their exit code from that check.
-- Once its command line has been read, neither command can panic while it runs the nodes or writes up its report (src/main.stet).
+- Once `run` or `attack` has written its report, the exit code is 0 exactly when the honest nodes agreed on a figure within their forecasts' range, and otherwise 1. So with fewer than a third faulty it's 0. Both commands still check the published figures on every run, and take their exit code from that check.
+- Once its command line has been read, no command can panic while it runs the nodes or writes up its report (src/main.stet).
 - The exit code is 3 exactly when writing to standard output failed (src/main.stet).
+
+For a bulletin, whatever the faulty nodes send (src/reading.stet, src/bulletin.stet and src/main.stet):
+- A station is never CLEAR if one of its hours has no figure, or has an honest median at or above the warning level. That holds for either middle forecast of an even number.
+- An hour has a figure exactly when fewer than a third of its entries are faulty. It's the one that all of the honest nodes publish in a run of just those entries with the given seed, and is within their forecasts' range. No other hour or station affects it, and its range is that run's guaranteed one.
+- A node is never blamed for an hour in which it was honest. Its count is exactly the hours with a figure in which an honest node saw it miss a deadline.
+- The bulletin has every station and hour that was read from the file, in order. Each status is the first that fits, and the peak is the highest figure, both at the first such hour in the file.
+- Unless output is lost, the exit code is 0 if every hour has a figure, and otherwise 1. A file that can't be read or is refused gets 2, and nothing is printed. No file's contents can make the parser panic.
 
 The proofs assume that honest nodes' messages arrive by the deadline, that nobody can send in another's name, and that memory doesn't run out. They stop at the values that the report is given, and say nothing of its words.
 
 ## What's only tested
 - Reading the command line's words as forecasts, conducts and options.
+- Reading a bulletin's file: what its words mean, which files are refused (such as those whose hours don't rise), and which line the error names.
 - That each simulated conduct does what its name says. The guarantees don't rely on that.
 - That the deadline is 100 ms, and that a node which has given up sends and publishes nothing.
-- That `--seed` varies the late and erratic nodes and no others, and that a run repeats. The compiler also checks that neither command reads a clock or the machine's random numbers.
+- That `--seed` varies the late and erratic nodes and no others, and that a run repeats. The compiler also checks that no command reads a clock or the machine's random numbers.
 - All of the printed text, including that the "Guaranteed" and "Rank" lines show the proved numbers. For `run`, it's compared with a plain model on generated groups. The `attack` and `--rounds` tables are compared with examples.
+- A bulletin's text, including that it shows the proved figures, statuses, peaks and counts, which nodes it lists as faulty, and when it says `at least`. It's compared with the reports of one `run` for each hour, on generated files.
