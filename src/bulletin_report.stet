@@ -1,19 +1,40 @@
 // The text that `bulletin` prints.
+import ./brief { brief_for }
 import ./bulletin { Bulletin, Outlook, Status }
 import ./reading { Reading }
 
 pub fn of_bulletin(bulletin: Bulletin) -> Text {
   sections = bulletin.outlooks.map(outlook => section(outlook, bulletin.nodes))
-  "{sections.join("")}Missed deadlines: {repairs(bulletin)}\n"
+  sections.join("") + repairs_line(bulletin)
+}
+
+pub fn of_brief(bulletin: Bulletin) -> Text {
+  brief = brief_for(bulletin)
+  var text = ""
+  for place in brief.listed {
+    outlook = bulletin.outlooks[place]
+    text += "{heading(outlook)}, peak {peak_words(outlook)}\n"
+  }
+
+  if brief.clear_count > 0 {
+    noun = if brief.clear_count == 1 { "station" } else { "stations" }
+    text += "CLEAR: {brief.clear_count} {noun}\n"
+  }
+
+  text + repairs_line(bulletin)
 }
 
 fn section(outlook: Outlook, nodes: [Text]) -> Text {
-  var text = "{outlook.name} ({outlook.warning_level} cm): {status_words(outlook.status())}\n"
+  var text = "{heading(outlook)}\n"
   for reading in outlook.readings {
     text += "  +{reading.hour.ahead}h {finding(reading, nodes)}\n"
   }
 
   text + "  peak {peak_words(outlook)}\n\n"
+}
+
+fn heading(outlook: Outlook) -> Text {
+  "{outlook.name} ({outlook.warning_level} cm): {status_words(outlook.status())}"
 }
 
 fn status_words(status: Status) -> Text {
@@ -43,12 +64,12 @@ fn peak_words(outlook: Outlook) -> Text {
   "{if outlook.is_complete() { "" } else { "at least " }}{peak.level} cm at +{peak.ahead}h"
 }
 
-fn repairs(bulletin: Bulletin) -> Text {
+fn repairs_line(bulletin: Bulletin) -> Text {
   var counts = List<Text>()
   for id, name in bulletin.nodes {
     hours = bulletin.missed_hours(id)
     if hours > 0 { counts.push("{name} {hours}") }
   }
 
-  if counts.is_empty() { "none" } else { counts.join(", ") }
+  "Missed deadlines: {if counts.is_empty() { "none" } else { counts.join(", ") }}\n"
 }

@@ -3,7 +3,7 @@ import cli
 import io
 import ./attacks { Attack, Forecasts }
 import ./bulletin { from_sheet }
-import ./bulletin_report { of_bulletin }
+import ./bulletin_report { of_brief, of_bulletin }
 import ./network { is_tolerable }
 import ./reading { has_few_faults }
 import ./report
@@ -18,8 +18,8 @@ type Command =
   | run(nodes: Forecasters, RunOptions)  // run these nodes, which lead in this order
   // add faulty nodes of each kind to these honest ones
   | attack(forecasts: Forecasts, SeedOptions)
-  // publish figures, peaks and warnings for a file's stations
-  | bulletin(file: cli.File, SeedOptions)
+  // publish figures, peaks and warnings for a file's stations (see --brief)
+  | bulletin(file: cli.File, BulletinOptions)
 
 type Forecasters = List<Forecaster>
   where it.any(forecaster => forecaster.is_honest()), "needs at least one honest node"
@@ -33,9 +33,15 @@ data SeedOptions {
   seed: Int = 1,  // decides what late and erratic nodes do
 }
 
+data BulletinOptions {
+  seed: Int = 1,  // decides what late and erratic nodes do
+  brief: Bool,    // show one line for each station that isn't clear, and count the rest
+}
+
 Command is cli.Cli
 SeedOptions is cli.Cli
 RunOptions is cli.Cli
+BulletinOptions is cli.Cli
 
 // What to print, and whether the honest nodes agreed on a figure within their forecasts' range.
 // For a bulletin, that has to be so in every hour.
@@ -94,17 +100,25 @@ fn answer_for_attacks(tried: [Attack]) -> Answer {
   }
 }
 
-fn publish(sheet: Sheet, seed: Int) -> Answer uses nothing {
+fn publish(sheet: Sheet, seed: Int, is_brief: Bool) -> Answer uses nothing {
   claim never panics
   claim result.is_success == every station in sheet.stations {
     every hour in station.hours { has_few_faults(hour.entries) }
   }
 
   claim before of_bulletin(shown) { shown.is_from(sheet, seed) }
-  claim any of_bulletin(_) returned text { text == result.text }
+  claim before of_brief(shown) { shown.is_from(sheet, seed) }
+  claim if is_brief {
+    any of_brief(_) returned text { text == result.text }
+  } else {
+    any of_bulletin(_) returned text { text == result.text }
+  }
 
   bulletin = from_sheet(sheet, seed)
-  Answer { text: of_bulletin(bulletin), is_success: bulletin.is_complete() }
+  Answer {
+    text: if is_brief { of_brief(bulletin) } else { of_bulletin(bulletin) },
+    is_success: bulletin.is_complete(),
+  }
 }
 
 fn main() -> u8 {
@@ -120,8 +134,10 @@ fn main() -> u8 {
     }
   }
 
-  claim before publish(sheet, seed) {
-    any cli.read<Command> returned :bulletin(_, options) { seed == options.seed }
+  claim before publish(sheet, seed, is_brief) {
+    any cli.read<Command> returned :bulletin(_, options) {
+      seed == options.seed and is_brief == options.brief
+    }
       and any parse(given) returned parsed {
         sheet == parsed and any io.read returned contents { given == contents }
       }
@@ -136,7 +152,7 @@ fn main() -> u8 {
     or publish called
   claim every run(_, _) returned answer { answer.has_exit_code(result) }
   claim every attack(_, _) returned answer { answer.has_exit_code(result) }
-  claim every publish(_, _) returned answer { answer.has_exit_code(result) }
+  claim every publish(_, _, _) returned answer { answer.has_exit_code(result) }
 
   // There's one way to print and one way to end, so all lost output gets the same exit code.
   claim (result == 3) == (io.write_stdout failed _)
@@ -158,7 +174,7 @@ fn main() -> u8 {
         return io.report(2, "surge: {file}: line {bad.number}: {bad.problem.message}")
       }
 
-      publish(sheet, options.seed)
+      publish(sheet, options.seed, options.brief)
     }
   }
 
