@@ -12,7 +12,7 @@ type NodeCount = Int where 1 <= it <= 7
 type Faults = List<(u8, Conduct)> where it.size <= 3
 data Row { forecasts: [Small; 7], faults: Faults }
 type Rows = List<Row> where 1 <= it.size <= 4
-type Stations = List<(Small, Rows)> where 1 <= it.size <= 3
+type Stations = List<(Small, Rows)> where 1 <= it.size <= 8
 
 fn Row.entries(self, node_count: NodeCount) -> List<Forecaster> {
   var entries = @forecasts[..node_count].map(forecast => Forecaster { forecast })
@@ -115,4 +115,37 @@ test "levels and hours may be at the ends of Int" {
     Missed deadlines: none
 
     """
+}
+
+// Makes a brief as the duty officer would, by searching the full bulletin's text.
+fn brief_by_hand(full: Str) -> Text {
+  lines = full.lines()
+  headings = lines.filter(line => line.starts_with("Pier"))
+  peaks = lines.filter(line => line.starts_with("  peak"))
+  hours = List.filled_by(4, at => "+{3 * at}h")
+  statuses = hours.map(hour => "WARNING from {hour}") + hours.map(hour => "WATCH from {hour}")
+
+  var text = ""
+  for status in statuses + ["UNKNOWN"] {
+    for place, heading in headings {
+      if heading.ends_with(status) { text += "{heading}, {peaks[place].trim()}\n" }
+    }
+  }
+
+  text += match headings.count(heading => heading.ends_with("CLEAR")) {
+    0 => ""
+    1 => "CLEAR: 1 station\n"
+    count => "CLEAR: {count} stations\n"
+  }
+
+  "{text}{lines[lines.size - 1]}\n"
+}
+
+test "a brief says what a search of the full bulletin would" (
+  node_count: NodeCount,
+  stations: Stations,
+  seed: Int,
+) {
+  bulletin = from_sheet(parse(file_of(node_count, stations)), seed)
+  expect of_brief(bulletin) == brief_by_hand(of_bulletin(bulletin))
 }
