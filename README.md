@@ -43,7 +43,7 @@ Guaranteed:       195 to 210 cm (rank 2 to 4)
 The exit code is 0 if the honest nodes agree on a figure within their forecasts' range (for `attack`, under every fault), 1 if they don't, 2 for a wrong command line, and 3 if output was lost, whether a report or the help.
 
 ## A whole bulletin
-`bulletin [--seed N] FILE` makes one run for each hour at each station:
+`bulletin [--seed N] [--brief] FILE` makes one run for each hour at each station:
 
 ```
 $ cat surge.txt
@@ -76,6 +76,20 @@ An hour's figure is what `run` publishes for its entries with the same seed, and
 The peak is the highest figure, at its earliest hour. It says `at least` if an hour has no figure, and is `unknown` if none has one. The last line counts, for each node, the hours with a figure in which an honest node saw it miss a deadline.
 
 The exit code is 0 if every hour has a figure, whatever the warnings, and otherwise 1. It's 2 for a wrong command line or a file that's unreadable or malformed, when the error names the first bad line, and 3 if output was lost. 100 stations for 120 hours from 13 nodes take about half a second. The program can read no file but the one that it's given.
+
+### In brief
+`--brief` gives just one line to each station that isn't CLEAR, with the same status and peak as in the full bulletin:
+
+```
+$ tmp/main bulletin --brief coast.txt
+Hoek van Holland (300 cm): WARNING from +6h, peak at least 310 cm at +6h
+Harwich (200 cm): WATCH from +3h, peak 100 cm at +3h
+Whitby (300 cm): UNKNOWN, peak at least 100 cm at +0h
+CLEAR: 97 stations
+Missed deadlines: west 1
+```
+
+Warnings come first and then watches, each with the soonest first, and ties keep the file's order. UNKNOWN stations follow in the file's order, since a missing hour could hide a flood. The CLEAR line is left out if no station is clear. The exit codes and the errors are those of the full bulletin.
 
 ## How the nodes agree
 Of n nodes, t = (n − 1) / 3 may be faulty, rounded down, and n − t are a quorum. In the first three rounds, each node:
@@ -114,11 +128,12 @@ The proofs carry on from the network to the commands:
 - Once its command line has been read, no command can panic while it runs the nodes or writes up its report (src/main.stet).
 - The exit code is 3 exactly when writing to standard output failed (src/main.stet).
 
-For a bulletin, whatever the faulty nodes send (src/reading.stet, src/bulletin.stet and src/main.stet):
+For a bulletin, whatever the faulty nodes send (src/reading.stet, src/bulletin.stet, src/brief.stet and src/main.stet):
 - A station is never CLEAR if one of its hours has no figure, or has an honest median at or above the warning level. That holds for either middle forecast of an even number.
 - An hour has a figure exactly when fewer than a third of its entries are faulty. It's the one that all of the honest nodes publish in a run of just those entries with the given seed, and is within their forecasts' range. No other hour or station affects it, and its range is that run's guaranteed one.
 - A node is never blamed for an hour in which it was honest. Its count is exactly the hours with a figure in which an honest node saw it miss a deadline.
 - The bulletin has every station and hour that was read from the file, in order. Each status is the first that fits, and the peak is the highest figure, both at the first such hour in the file.
+- A brief is made from the same figures as the full bulletin. It lists each station that isn't CLEAR once, in the order given above, and counts exactly the rest. So no station in that count has an hour with no figure, or with an honest median at or above the warning level.
 - Unless output is lost, the exit code is 0 if every hour has a figure, and otherwise 1. A file that can't be read or is refused gets 2, and nothing is printed. No file's contents can make the parser panic.
 
 The proofs assume that honest nodes' messages arrive by the deadline, that nobody can send in another's name, and that memory doesn't run out. They stop at the values that the report is given, and say nothing of its words.
@@ -131,3 +146,4 @@ The proofs assume that honest nodes' messages arrive by the deadline, that nobod
 - That `--seed` varies the late and erratic nodes and no others, and that a run repeats. The compiler also checks that no command reads a clock or the machine's random numbers.
 - All of the printed text, including that the "Guaranteed" and "Rank" lines show the proved numbers. For `run`, it's compared with a plain model on generated groups. The `attack` and `--rounds` tables are compared with examples.
 - A bulletin's text, including that it shows the proved figures, statuses, peaks and counts, which nodes it lists as faulty, and when it says `at least`. It's compared with the reports of one `run` for each hour, on generated files.
+- A brief's text, including that it shows the proved list and count, and that each line has the full bulletin's status and peak. It's compared with a search of the full bulletin's text, on generated files.
