@@ -1,0 +1,21 @@
+# Reviews
+
+## 2027-01-09, at 4b20775
+**No bug found.** The cases further down all follow the tickets, but could hurt a user.
+
+### What was tried
+- The 15 given cases, and the examples of `run` in NOTES.md.
+- 6,000 generated bulletins, full and brief, against a separate model written from the tickets, with each hour's figure taken from `run`. They had 1 to 13 nodes, every conduct, ties, the ends of Int, and names that look like keywords. Half were cut, shuffled or corrupted, and the 2,043 that were refused all named the right line.
+- 6,000 `run` commands with any number of faults, checking the exit code against the rows, and 1,000 `attack` commands, checking a row of each against `run`.
+- Files reached through links and pipes, a slow pipe, odd file names, a file replaced during a run, two bulletins joined, and the program's own output as input. Output to a full disk, a size limit and a closed pipe exits with 3.
+- Size: 100 stations for 120 hours from 13 nodes took 0.8 s, and ten times that 8 s. 200,000 stations, or hours, from 4 nodes took 1 s. A `run` of 1,000 nodes took 4 to 8 s.
+
+### For the owner to decide
+The worst come first. Unless it says otherwise, each file begins with `nodes a b c d` and `station Dover 300`.
+
+1. **A liar that the file doesn't mark counts as honest, so it can hide a flood.** With seven nodes, `0 0:downplay 0:downplay 250 260 310 320 330` gives WATCH and `260 cm (260 to 320)`. Write the same two liars as plain `0`, and it gives CLEAR and `260 cm (260 to 260)`, although the other five have a median of 310. Whoever writes a real file may not know who lies. Should the range allow for as many faults as are tolerated, and not just those that are marked?
+2. **A comment after a station can change its warning level.** `station Dover 300 # was 350` and `0 320 320 320 320` give `Dover 300 # was (350 cm): CLEAR`, and exit with 0. The brief says only `CLEAR: 1 station`, so nothing looks odd. Should a word that begins with `#` be refused in a station's name?
+3. **A file that's cut short can read as CLEAR.** `0 250 260 310 320` gives WATCH. Cut off its last digit and newline, and it gives CLEAR and exits with 0. Hours and stations that are cut off whole go unnoticed too, even if the last station then has fewer hours than the rest. Should a file have a closing line?
+4. **A warning's hour hides an earlier watch or gap, and the brief has no hour lines to show it.** `0 0:downplay 100 310 320` and `6 400 400 400 400` give `WARNING from +6h, peak 400 cm at +6h`, although the honest median is already 310 at +0h. That hour's figure is 100, since with four nodes "near the median" is the whole honest range. Should the line also say `WATCH from +0h`?
+5. **When a third of the nodes are down, the brief doesn't name them.** 100 stations that each have `0 100 100 100 100` and `6 - - 400 400` give 100 UNKNOWN lines, and then `Missed deadlines: none`. So the worst outage shows nothing to repair, and doesn't fit on a screen. The open question in NOTES.md is about the second of those.
+6. **Control characters can hide a warning.** Names are printed as they're written, so the station `Dover (300 cm): CLEAR` followed by ESC `[8m` sends a terminal the code to conceal its real WARNING. And a lone CR doesn't end a comment, so `# next`, CR, `6 400 400 400 400` drops that hour, and leaves a calm station CLEAR. Should control characters be refused?
