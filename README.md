@@ -106,11 +106,16 @@ Then the first t + 1 nodes lead in turn, for four rounds each:
 A node counts anyone who misses a deadline as faulty. If it counts more than t, it publishes nothing. The rules are in src/node.stet.
 
 ## What's proved
+Three limits apply to everything here:
+- **The commands take a node to be faulty only if it's marked,** with a conduct or a `-`. A plain number counts as an honest forecast, however wrong it is. So unmarked liars can shift the honest median and the guaranteed range, and make a flooding station CLEAR.
+- **The proofs are about values, and not text.** Reading the command line and the file is only tested, and so is printing the right values in the right words.
+- They assume that honest nodes' messages arrive by the deadline, that nobody can send in another's name, and that memory doesn't run out.
+
 With fewer than a third faulty, for any number of nodes, any forecasts, and anything that the faulty nodes send or hold back (src/guarantees.stet):
 - Every honest node publishes, and they all publish the same whole number.
 - It's never outside the honest forecasts' range.
 - If the honest nodes all begin with one figure, that figure wins.
-- It's near the honest median. With h honest nodes and f faulty ones, at least (h − f) / 2 honest forecasts are at or below it, and at least as many are at or above it.
+- It's near the honest median. With h honest nodes and f faulty ones, at least (h − f) / 2 honest forecasts are at or below it, and at least as many are at or above it. With three honest nodes and one faulty, that allows their whole range.
 - No honest node counts another as faulty.
 
 However many are faulty (src/deadlines.stet, src/network.stet and src/node.stet):
@@ -118,29 +123,29 @@ However many are faulty (src/deadlines.stet, src/network.stet and src/node.stet)
 - A node counts the sender of a late or missing message as faulty, and no later round clears it. There are two exceptions: only the leader owes a suggestion, and a node that has given up no longer listens.
 - A run is finished after exactly 3 + 4(t + 1) rounds, and no message can crash or hang the node that hears it.
 
-The proofs carry on from the network to the commands:
-- The nodes and the seed that are read from the command line are the ones that are run. Each forecast and fault is handed over as given, the run reaches its last round without a panic, and its result is just the honest nodes (src/main.stet and src/simulation.stet).
-- `attack` runs every conduct with the faulty nodes seated first and then last, with the given honest forecasts and as many faults as are tolerated. Each time, the honest nodes publish one figure near their median (src/attacks.stet).
-- Each report is written from the results of the runs that its command made (src/main.stet).
-- The numbers for the "Guaranteed" line exist exactly when fewer than a third are faulty. The range has every level that's near the honest median, as defined above, and no other, and its ranks are those of the range's ends (src/promise.stet).
-- A figure's rank is its place among the sorted honest forecasts, with all of its ties (src/rank.stet).
-- Once `run` or `attack` has written its report, the exit code is 0 exactly when the honest nodes agreed on a figure within their forecasts' range, and otherwise 1. So with fewer than a third faulty it's 0. Both commands still check the published figures on every run, and take their exit code from that check.
-- Once its command line has been read, no command can panic while it runs the nodes or writes up its report (src/main.stet).
-- The exit code is 3 exactly when writing to standard output failed (src/main.stet).
+For `run` and `attack` (src/main.stet, src/simulation.stet, src/attacks.stet, src/promise.stet and src/rank.stet):
+- The nodes and the seed that were read are the ones that are run, to the last round, and the report is given that run's results.
+- `attack` tries every faulty conduct, seated first and then last, with as many faults as are tolerated. Each time, the honest nodes publish one figure near their median.
+- There's a guaranteed range exactly when fewer than a third are faulty. It has every level that's near the honest median, as defined above, and no other. Its ranks are those of its two ends.
+- A figure's rank is its place among the sorted honest forecasts, with all of its ties.
+- Unless output is lost, the exit code is 0 if the honest nodes agreed on a figure within their forecasts' range, and otherwise 1. So with fewer than a third faulty it's 0.
 
 For a bulletin, whatever the faulty nodes send (src/reading.stet, src/bulletin.stet, src/brief.stet and src/main.stet):
-- A station is never CLEAR if one of its hours has no figure, or has an honest median at or above the warning level. That holds for either middle forecast of an even number.
-- An hour has a figure exactly when fewer than a third of its entries are faulty. It's the one that all of the honest nodes publish in a run of just those entries with the given seed, and is within their forecasts' range. No other hour or station affects it, and its range is that run's guaranteed one.
+- A station is never CLEAR, or counted as CLEAR in a brief, if one of its hours has no figure, or has an honest median at or above the warning level. With an even number of honest forecasts, that holds for both of the middle ones.
+- An hour has a figure exactly when fewer than a third of its entries are faulty. The figure and its range are those of a run of just those entries with the given seed, so no other hour or station affects them. All of the honest nodes publish that figure, and it's within their forecasts' range.
 - A node is never blamed for an hour in which it was honest. Its count is exactly the hours with a figure in which an honest node saw it miss a deadline.
-- The bulletin has every station and hour that was read from the file, in order. Each status is the first that fits, and the peak is the highest figure, both at the first such hour in the file.
-- A brief is made from the same figures as the full bulletin. It lists each station that isn't CLEAR once, in the order given above, and counts exactly the rest. So no station in that count has an hour with no figure, or with an honest median at or above the warning level.
-- Unless output is lost, the exit code is 0 if every hour has a figure, and otherwise 1. A file that can't be read or is refused gets 2, and nothing is printed. No file's contents can make the parser panic.
+- The bulletin keeps every station and hour that was read, in order. It's only tested that none is skipped while the file is read.
+- A station's status is the first in the table that fits, and its peak is its highest figure. Each is dated by the first such hour in the file.
+- A brief is made from the same figures as the full bulletin. It lists each station that isn't CLEAR once, in the order given above, and counts exactly the rest.
+- Unless output is lost, the exit code is 0 if every hour has a figure, and otherwise 1. A file that can't be read or is refused gets 2, and no bulletin.
 
-The proofs assume that honest nodes' messages arrive by the deadline, that nobody can send in another's name, and that memory doesn't run out. They stop at the values that the report is given, and say nothing of its words.
+For every command (src/main.stet and src/sheet.stet):
+- It can't panic while it parses a file, runs the nodes or writes up its report.
+- The exit code is 3 exactly when writing to standard output failed.
 
 ## What's only tested
 - Reading the command line's words as forecasts, conducts and options.
-- Reading a bulletin's file: what its words mean, which files are refused (such as those whose hours don't rise), and which line the error names.
+- Reading a bulletin's file: that no station or hour is skipped, what its words mean, which files are refused (such as those whose hours don't rise), and which line the error names.
 - That each simulated conduct does what its name says. The guarantees don't rely on that.
 - That the deadline is 100 ms, and that a node which has given up sends and publishes nothing.
 - That `--seed` varies the late and erratic nodes and no others, and that a run repeats. The compiler also checks that no command reads a clock or the machine's random numbers.
