@@ -5,7 +5,7 @@
 
 ### What was tried
 - The 15 given cases, and the examples of `run` in NOTES.md.
-- 6,000 generated bulletins, full and brief, against a separate model written from the tickets, with each hour's figure taken from `run`. They had 1 to 13 nodes, every conduct, ties, the ends of Int, and names that look like keywords. Half were cut, shuffled or corrupted, and the 2,043 that were refused all named the right line.
+- 6,000 generated bulletins, full and brief, against a separate model written from the tickets, with each hour's figure taken from `run`. They had 1 to 13 nodes, every conduct, ties, the ends of Int, and names that look like keywords. About 2,500 were cut, shuffled or corrupted, and the 2,043 that were refused all named the right line.
 - 6,000 `run` commands with any number of faults, checking the exit code against the rows, and 1,000 `attack` commands, checking a row of each against `run`.
 - Files reached through links and pipes, a slow pipe, odd file names, a file replaced during a run, two bulletins joined, and the program's own output as input. Output to a full disk, a size limit and a closed pipe exits with 3.
 - Size: 100 stations for 120 hours from 13 nodes took 0.8 s, and ten times that 8 s. 200,000 stations, or hours, from 4 nodes took 1 s. A `run` of 1,000 nodes took 4 to 8 s.
