@@ -636,3 +636,22 @@ test "only a bulletin takes --brief, and the help shows it" with scenarios {
       .has("  --brief   show one line for each station that isn't clear, and count the rest")
   })
 }
+
+fn refusal(error: Str) -> CommandResult {
+  CommandResult { exit_code: 2, stderr: "surge: surge.txt: {error}\n" }
+}
+
+test "a name with a # is refused, so a note can't change the warning level" with scenarios {
+  (contents, number) = each(
+    (
+      "nodes a b c d\n# levels of 2027 # checked\nstation Dover 300 # was 350\n0 320 320 320 320\n",
+      3,
+    ),
+    ("nodes a b c d\nstation Pier #7 300\n0 320 320 320 320\n", 2),
+    ("# two nodes\nnodes a b#2\nstation Dover 300\n0 100 10", 2),
+  )
+  with_tool(() => {
+    expect bulletin_from(contents, each("--brief", ""))
+      == refusal("line {number}: a name can't have a `#`, and a comment needs a line of its own")
+  })
+}
