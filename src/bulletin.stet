@@ -1,13 +1,13 @@
 // A bulletin's values: each hour's figure, each station's status and peak, and what to repair.
 import ./levels { Level }
 import ./reading { Reading, honest_median_reaches, reading_for }
-import ./sheet { Sheet, Station }
+import ./sheet { Name, Sheet, Station }
 
-pub data Bulletin { nodes: List<Text>, outlooks: List<Outlook> }
+pub data Bulletin { nodes: List<Name>, outlooks: List<Outlook> }
   where outlooks.all(outlook => outlook.readings.all(each => each.hour.entries.size == nodes.size))
 
 // One station's part of the bulletin.
-pub data Outlook { name: Text, warning_level: Level, readings: List<Reading> }
+pub data Outlook { name: Name, warning_level: Level, readings: List<Reading> }
 
 // A warning and a watch have the hours ahead at which they begin.
 pub type Status = warning(Int) | watch(Int) | unknown | clear

@@ -2,12 +2,15 @@
 import ./levels { Level }
 import ./simulation { Forecaster }
 
+// A node's or a station's name. It can't hold a note, which might end in a number.
+pub type Name = Text where not it.has('#')
+
 pub data Hour { ahead: Int, entries: List<Forecaster> }
 
-pub data Station { name: Text, warning_level: Level, hours: List<Hour> }
+pub data Station { name: Name, warning_level: Level, hours: List<Hour> }
 
 // Every hour has an entry for each node, in the same order.
-pub data Sheet { nodes: List<Text>, stations: List<Station> }
+pub data Sheet { nodes: List<Name>, stations: List<Station> }
   where every station in stations { station.has_entries_for(nodes.size) }
 
 pub fn Station.has_entries_for(self, node_count: Int) -> Bool {
@@ -79,10 +82,10 @@ fn lines_of(contents: [u8]) -> (List<Line>, Int) {
   (lines, all.size + 1)
 }
 
-fn parse_nodes(line: Line) -> List<Text> {
+fn parse_nodes(line: Line) -> List<Name> {
   if line.first != "nodes" or line.rest.is_empty() { fail line.error(:no_nodes) }
 
-  var names = Set<Text>()
+  var names = Set<Name>()
   for word in line.rest {
     name = word.utf8() else fail line.error(:not_utf8)
     if not names.add(name) { fail line.error(:repeated_node) }
@@ -92,7 +95,7 @@ fn parse_nodes(line: Line) -> List<Text> {
 }
 
 // Returns its name and its warning level.
-fn parse_station(line: Line) -> (Text, Level) {
+fn parse_station(line: Line) -> (Name, Level) {
   if line.first == "nodes" { fail line.error(:nodes_again) }
   if line.first != "station" or line.rest.size < 2 { fail line.error(:no_station) }
 

@@ -92,7 +92,8 @@ test "bad UTF-8 spoils only its own line, and not a comment" {
 type Rows = List<[Forecaster; 3]> where 1 <= it.size <= 4
 type Tables = List<(Level, Rows)> where 1 <= it.size <= 4
 
-test "a sheet reads back from its text" (tables: Tables) {
+// Returns a good file, and the sheet that it stands for.
+fn file_of(tables: Tables) -> (Text, Sheet) {
   var text = "nodes a b c\n", stations = List<Station>()
   for place, (warning_level, rows) in tables {
     text += "station Pier {place} {warning_level}\n"
@@ -105,5 +106,23 @@ test "a sheet reads back from its text" (tables: Tables) {
     stations.push(Station { name: "Pier {place}", warning_level, hours })
   }
 
-  expect parse(text) == Sheet { nodes: ["a", "b", "c"], stations }
+  (text, Sheet { nodes: ["a", "b", "c"], stations })
+}
+
+test "a sheet reads back from its text" (tables: Tables) {
+  (text, sheet) = file_of(tables)
+  expect parse(text) == sheet
+}
+
+test "a note is never read as data: it's skipped on its own line, and refused after any other" (
+  tables: Tables,
+  numbers: List<Level>,
+) {
+  (text, sheet) = file_of(tables)
+  note = "{each("#", " #", "\t# was")}{numbers.map(number => " {number}").join("")}"
+  for end in text.bytes.find_all_bytes("\n") {
+    (before, after) = (text[..end], text[end..])
+    expect parse("{before}\n{note}{after}") == sheet
+    expect parse("{before}{note}{after}") fails BadLine(bad) and bad.number == before.lines().size
+  }
 }
