@@ -62,7 +62,7 @@ Hoek van Holland (300 cm): WARNING from +6h
 Missed deadlines: west 1
 ```
 
-The `nodes` line comes first, with distinct names. Each station has a distinct name, its warning level, and one or more hour lines. Those have the hours ahead, which rise from 0 or more, and an entry for each node. An entry is written as for `run`, or is `-`, which means `0:silent`. Words are separated by spaces or tabs, lines may end in CRLF, and blank lines and those whose first word begins with `#` are skipped.
+The `nodes` line comes first, with distinct names. Each station has a distinct name, its warning level, and one or more hour lines. Those have the hours ahead, which rise from 0 or more, and an entry for each node. An entry is written as for `run`, or is `-`, which means `0:silent`. Words are separated by spaces or tabs, lines may end in CRLF, and blank lines and those whose first word begins with `#` are skipped. A name can't have a `#` anywhere in it, so a comment needs a line of its own.
 
 An hour's figure is what `run` publishes for its entries with the same seed, and the brackets are that run's guaranteed range. With a third or more faulty, it has no figure and names its faulty nodes. A station's status is the first that fits:
 

@@ -24,6 +24,7 @@ pub table Problem  | message: LogLine {
   no_station       | "expected `station`, a name and a warning level in whole centimeters"
   repeated_station | "an earlier station has the same name"
   not_utf8         | "a name isn't UTF-8"
+  hash_in_name     | "a name can't have a `#`, and a comment needs a line of its own"
   no_hours         | "the station has no hours"
   bad_hour         | "expected the hours ahead, as a whole number from 0 up"
   hour_not_rising  | "the hours ahead must rise within a station"
@@ -87,8 +88,7 @@ fn parse_nodes(line: Line) -> List<Name> {
 
   var names = Set<Name>()
   for word in line.rest {
-    name = word.utf8() else fail line.error(:not_utf8)
-    if not names.add(name) { fail line.error(:repeated_node) }
+    if not names.add(parse_name(word, line)) { fail line.error(:repeated_node) }
   }
 
   names.keys()
@@ -101,8 +101,13 @@ fn parse_station(line: Line) -> (Name, Level) {
 
   last = line.rest.size - 1
   warning_level = line.rest[last].to_int() else fail line.error(:no_station)
-  words = line.rest[..last].map(word => word.utf8() else fail line.error(:not_utf8))
-  (words.join(" "), warning_level)
+  (parse_name(line.rest[..last].join(" "), line), warning_level)
+}
+
+fn parse_name(bytes: [u8], line: Line) -> Name {
+  name = bytes.utf8() else fail line.error(:not_utf8)
+  if name.has('#') { fail line.error(:hash_in_name) }
+  name
 }
 
 fn parse_hours(lines: [Line], node_count: Int) -> List<Hour> {
