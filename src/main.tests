@@ -655,3 +655,18 @@ test "a name with a # is refused, so a note can't change the warning level" with
       == refusal("line {number}: a name can't have a `#`, and a comment needs a line of its own")
   })
 }
+
+test "a file that's cut short in its last line is refused, whatever that holds" with scenarios {
+  (contents, number) = each(
+    ("nodes a b c d\nstation Dover 300\n0 250 260 310 32", 3),
+    ("nodes a b c d\nstation Dover 300\n0 250 260 310 320\n# more to co", 4),
+    (
+      "# evening issue\r\n\r\nnodes\tsolo\r\nstation  Pier   7\t-20\r\n  # below the datum\r\n0 -35\r\n1\t-21\r\n120 -21",
+      8,
+    ),
+  )
+  with_tool(() => {
+    expect bulletin_from(contents, each("", "--brief"))
+      == refusal("line {number}: the last line has no newline, so the file may be cut short")
+  })
+}
