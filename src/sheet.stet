@@ -43,6 +43,9 @@ fn Line.error(self, problem: Problem) -> BadLine { BadLine { number: @number, pr
 pub fn parse(contents: [u8]) -> Sheet {
   claim never panics
 
+  // So a file that's cut in the middle of a line is always refused.
+  claim if succeeds { contents.last() == '\n' }
+
   (lines, end) = lines_of(contents)
   heading = lines.first() else fail BadLine { number: end, problem: :no_nodes }
   nodes = parse_nodes(heading)

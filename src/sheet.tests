@@ -127,3 +127,12 @@ test "a note is never read as data: it's skipped on its own line, and refused af
     expect parse("{before}{note}{after}") fails BadLine(bad) and bad.number == before.lines().size
   }
 }
+
+test "a file that's cut in the middle of a line is refused at that line" (tables: Tables) {
+  text = "{file_of(tables).0} \t\n# the end\n".replace("\n", each("\n", "\r\n"))
+  for size in 1..text.size {
+    kept = text[..size]
+    if kept.ends_with("\n") { continue }
+    expect parse(kept) fails BadLine(bad) and bad.number == kept.count("\n") + 1
+  }
+}
