@@ -64,6 +64,8 @@ Missed deadlines: west 1
 
 The `nodes` line comes first, with distinct names. Each station has a distinct name, its warning level, and one or more hour lines. Those have the hours ahead, which rise from 0 or more, and an entry for each node. An entry is written as for `run`, or is `-`, which means `0:silent`. Words are separated by spaces or tabs, lines may end in CRLF, and blank lines and those whose first word begins with `#` are skipped. A name can't have a `#` anywhere in it, so a comment needs a line of its own.
 
+The last line has to end in a newline, whatever it holds, so a file that's cut in the middle of a line is refused. **A cut exactly between lines can't be seen.** If what's left is a good file, it gives a bulletin without the lost hours and stations, and may call a flooding station CLEAR.
+
 An hour's figure is what `run` publishes for its entries with the same seed, and the brackets are that run's guaranteed range. With a third or more faulty, it has no figure and names its faulty nodes. A station's status is the first that fits:
 
 | Status | When |
@@ -130,13 +132,14 @@ For `run` and `attack` (src/main.stet, src/simulation.stet, src/attacks.stet, sr
 - A figure's rank is its place among the sorted honest forecasts, with all of its ties.
 - Unless output is lost, the exit code is 0 if the honest nodes agreed on a figure within their forecasts' range, and otherwise 1. So with fewer than a third faulty it's 0.
 
-For a bulletin, whatever the faulty nodes send (src/reading.stet, src/bulletin.stet, src/brief.stet and src/main.stet):
+For a bulletin, whatever the faulty nodes send (src/sheet.stet, src/reading.stet, src/bulletin.stet, src/brief.stet and src/main.stet):
 - A station is never CLEAR, or counted as CLEAR in a brief, if one of its hours has no figure, or has an honest median at or above the warning level. With an even number of honest forecasts, that holds for both of the middle ones.
 - An hour has a figure exactly when fewer than a third of its entries are faulty. The figure and its range are those of a run of just those entries with the given seed, so no other hour or station affects them. All of the honest nodes publish that figure, and it's within their forecasts' range.
 - A node is never blamed for an hour in which it was honest. Its count is exactly the hours with a figure in which an honest node saw it miss a deadline.
 - The bulletin keeps every station and hour that was read, in order. It's only tested that none is skipped while the file is read.
 - A station's status is the first in the table that fits, and its peak is its highest figure. Each is dated by the first such hour in the file.
 - A brief is made from the same figures as the full bulletin. It lists each station that isn't CLEAR once, in the order given above, and counts exactly the rest.
+- A file that doesn't end in a newline is refused, so one that's cut in the middle of a line never gives a bulletin.
 - Unless output is lost, the exit code is 0 if every hour has a figure, and otherwise 1. A file that can't be read or is refused gets 2, and no bulletin.
 
 For every command (src/main.stet and src/sheet.stet):
@@ -145,7 +148,7 @@ For every command (src/main.stet and src/sheet.stet):
 
 ## What's only tested
 - Reading the command line's words as forecasts, conducts and options.
-- Reading a bulletin's file: that no station or hour is skipped, what its words mean, which files are refused (such as those whose hours don't rise), and which line the error names.
+- Reading a bulletin's file: that no station or hour is skipped, what its words mean, which other files are refused (such as those whose hours don't rise), and which line the error names.
 - That each simulated conduct does what its name says. The guarantees don't rely on that.
 - That the deadline is 100 ms, and that a node which has given up sends and publishes nothing.
 - That `--seed` varies the late and erratic nodes and no others, and that a run repeats. The compiler also checks that no command reads a clock or the machine's random numbers.

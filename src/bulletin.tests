@@ -39,6 +39,7 @@ test "missed deadlines count the hours with a figure, at every station" {
     station Leith 300
     0 1:late 1 2 3
     1 1 2 3 -
+
     """)
   expect List.filled_by(4, id => bulletin.missed_hours(id)) == [2, 0, 0, 1]
   expect not bulletin.is_complete() and bulletin.outlooks[1].is_complete()

@@ -359,7 +359,7 @@ test "an hour with a third or more faulty has no figure, and blames nobody" with
 }
 
 test "a bulletin's file may have tabs, CRLF, comments and levels below the datum" with scenarios {
-  contents = "# evening issue\r\n\r\nnodes\tsolo\r\nstation  Pier   7\t-20\r\n  # below the datum\r\n0 -35\r\n1\t-21\r\n120 -21"
+  contents = "# evening issue\r\n\r\nnodes\tsolo\r\nstation  Pier   7\t-20\r\n  # below the datum\r\n0 -35\r\n1\t-21\r\n120 -21\n"
   expected = """
     Pier 7 (-20 cm): CLEAR
       +0h -35 cm (-35 to -35)

@@ -18,6 +18,7 @@ pub fn Station.has_entries_for(self, node_count: Int) -> Bool {
 }
 
 pub table Problem  | message: LogLine {
+  cut_short        | "the last line has no newline, so the file may be cut short"
   no_nodes         | "expected `nodes` and one or more names"
   nodes_again      | "the nodes have been named already"
   repeated_node    | "two nodes have the same name"
@@ -46,6 +47,22 @@ pub fn parse(contents: [u8]) -> Sheet {
   // So a file that's cut in the middle of a line is always refused.
   claim if succeeds { contents.last() == '\n' }
 
+  bad_ending = first_bad_ending(contents) else return parse_lines(contents)
+
+  // An earlier line may be bad too. On the same line, the ending explains whatever else is wrong.
+  _ = parse_lines(contents) catch BadLine(bad) {
+    if bad.number < bad_ending.number { fail bad }
+  }
+
+  fail bad_ending
+}
+
+fn first_bad_ending(contents: [u8]) -> BadLine? {
+  if contents.is_empty() or contents.last() == '\n' { return none }
+  BadLine { number: contents.count(byte => byte == '\n') + 1, problem: :cut_short }
+}
+
+fn parse_lines(contents: [u8]) -> Sheet {
   (lines, end) = lines_of(contents)
   heading = lines.first() else fail BadLine { number: end, problem: :no_nodes }
   nodes = parse_nodes(heading)

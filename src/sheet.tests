@@ -20,10 +20,10 @@ const one_hour = Sheet {
 test "spacing, line endings and comments make no difference" {
   text = each(
     "nodes a b\nstation Pier 7 -20\n6 - -35:two-faced\n",
-    "nodes a b\nstation Pier 7 -20\n6 0:silent -35:two-faced",
+    "nodes a b\nstation Pier 7 -20\n6 0:silent -35:two-faced\n",
     "nodes a b\r\n\r\nstation Pier 7 -20\r\n6 - -35:two-faced\r\n",
     " nodes\ta  b \n \t\n\tstation Pier \t 7 -20\t\n  6 -\t-35:two-faced \n\n",
-    "#nodes c\nnodes a b\n# station X 1\nstation Pier 7 -20\n\t# 0 1 2\n6 - -35:two-faced\n#",
+    "#nodes c\nnodes a b\n# station X 1\nstation Pier 7 -20\n\t# 0 1 2\n6 - -35:two-faced\n#\n",
     "\u{feff}nodes a b\nstation Pier 7 -020\n+06 - -35:two-faced\n",
   )
   expect parse(text) == one_hour
@@ -47,7 +47,7 @@ test "the error has the first bad line, counting every line" {
     ("nodes a\nnodes b\nstation X 1\n0 1\n", 2, Problem.nodes_again),
     ("nodes a\nstation X 1\nnodes a\n0 1\n", 3, Problem.nodes_again),
     ("nodes a\nstation X 1\n0 1\nnodes a\n", 4, Problem.nodes_again),
-    ("nodes a", 2, Problem.no_station),
+    ("nodes a\n", 2, Problem.no_station),
     ("nodes a\n# nothing\n", 3, Problem.no_station),
     ("nodes a b\n0 1 2\nstation X 1\n0 1 2\n", 2, Problem.no_station),
     ("nodes a\nstation\n0 1\n", 2, Problem.no_station),
@@ -69,6 +69,13 @@ test "the error has the first bad line, counting every line" {
     ("nodes a\nstation X 1\n0 1:sly\n", 3, Problem.bad_entry),
     ("nodes a\nstation X 1\n0 -:late\n", 3, Problem.bad_entry),
     ("nodes a\nstation X 1\n0 1\r \n", 3, Problem.bad_entry),
+    ("# nothing", 1, Problem.cut_short),
+    ("nodes a", 1, Problem.cut_short),
+    ("nodes a\nstation X 1\n0", 3, Problem.cut_short),
+    ("nodes a\r\nstation X 1\r\n0 1\r", 3, Problem.cut_short),
+    ("nodes a\nstation X 1\n0 1\nstation Y 1", 4, Problem.cut_short),
+    ("nodes a\nstation X 1\n0 x\n6 1", 3, Problem.bad_entry),
+    ("nodes a\nstation X 1\n# nothing", 2, Problem.no_hours),
   )
   expect parse(text) fails BadLine(bad) and bad == BadLine { number, problem }
 }
@@ -79,7 +86,7 @@ fn with_bad_bytes(text: Str) -> List<u8> {
 }
 
 test "bad UTF-8 spoils only its own line, and not a comment" {
-  expect parse(with_bad_bytes("#?\nnodes a b\nstation Pier 7 -20\n6 - -35:two-faced")) == one_hour
+  expect parse(with_bad_bytes("#?\nnodes a b\nstation Pier 7 -20\n6 - -35:two-faced\n")) == one_hour
 
   (text, number, problem) = each(
     ("nodes a?\nstation X 1\n0 1\n", 1, Problem.not_utf8),
