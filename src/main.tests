@@ -670,3 +670,47 @@ test "a file that's cut short in its last line is refused, whatever that holds" 
       == refusal("line {number}: the last line has no newline, so the file may be cut short")
   })
 }
+
+test "a warning says if an earlier hour is in doubt" with scenarios {
+  contents = """
+    nodes a b c d
+    station Dover 300
+    0 0:downplay 100 310 320
+    6 400 400 400 400
+    station Deal 300
+    0 0:downplay 100 200 299
+    3 0:exaggerate 0:two-faced 100 100
+    6 0:downplay 100 200 300
+    9 300 300 300 300
+    station Rye 300
+    0 100 100 100 100
+    3 310 310 310 310
+    6 0:downplay 100 310 320
+
+    """
+  expected = """
+    Dover (300 cm): WARNING from +6h, possibly from +0h
+      +0h 100 cm (100 to 320)
+      +6h 400 cm (400 to 400)
+      peak 400 cm at +6h
+
+    Deal (300 cm): WARNING from +9h, possibly from +3h
+      +0h 100 cm (100 to 299)
+      +3h none, faulty: a b
+      +6h 100 cm (100 to 300)
+      +9h 300 cm (300 to 300)
+      peak at least 300 cm at +9h
+
+    Rye (300 cm): WARNING from +3h
+      +0h 100 cm (100 to 100)
+      +3h 310 cm (310 to 310)
+      +6h 100 cm (100 to 320)
+      peak 310 cm at +3h
+
+    Missed deadlines: none
+
+    """
+  with_tool(() => {
+    expect bulletin_from(contents) == CommandResult { exit_code: 1, stdout: expected }
+  })
+}
