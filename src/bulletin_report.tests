@@ -103,6 +103,27 @@ test "a bulletin says what one run for each hour would" (
   expect bulletin.is_complete() == not expected.contains("faulty")
 }
 
+test "every hour before those that a heading names has a figure, and no honest flood" (
+  node_count: NodeCount,
+  stations: Stations,
+  seed: Int,
+) {
+  bulletin = from_sheet(parse(file_of(node_count, stations)), seed)
+  for heading in (of_bulletin(bulletin) + of_brief(bulletin)).lines() {
+    named = heading.split_text("from +").filter_map(part => part.cut('h').0.to_int())
+    earliest = named.min() else continue
+    place = heading.words().list()[1].to_int() else panic("{heading} names no pier")
+    (warning_level, rows) = stations[place]
+    for row in rows[..earliest / 3] {
+      honest = row.entries(node_count).filter(entry => entry.conduct == :honest)
+      expect 3 * (node_count - honest.size) < node_count
+
+      // This is the higher of two middle forecasts, so the lower one is below the level too.
+      expect honest.map(entry => entry.forecast).sorted()[honest.size / 2] < warning_level
+    }
+  }
+}
+
 test "levels and hours may be at the ends of Int" {
   (low, high) = (Int.min_value(), Int.max_value())
   text = "nodes a b\nstation X {high}\n0 {low} {low}\n{high} {low} {high}\n"
