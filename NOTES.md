@@ -4,7 +4,7 @@
 - **How should `--brief` show an UNKNOWN station?** Its ticket gives lines only to warnings and watches, and sums up the rest as CLEAR. For an UNKNOWN station that would break rule 8, so we give it a line of its own, after the watches and in the file's order, and don't count it as CLEAR. If many stations lose an hour, the brief may then outgrow a screen. One line such as `UNKNOWN: 40 stations` would fit, but wouldn't say which they are.
 
 ## Rules that must always hold
-Rules 1 to 5 hold whenever fewer than a third of the nodes are faulty, whatever those nodes send. Rules 6 to 12 hold however many are faulty.
+Rules 1 to 5 hold whenever fewer than a third of the nodes are faulty, whatever those nodes send. Rules 6 to 13 hold however many are faulty.
 
 1. Every honest node publishes, and they all publish exactly the same whole number.
 2. The figure is never below the lowest honest forecast, or above the highest.
@@ -18,6 +18,7 @@ Rules 1 to 5 hold whenever fewer than a third of the nodes are faulty, whatever 
 10. A bulletin never blames a node for an hour in which it was honest.
 11. A station's line in a brief bulletin gives the same status and peak as the full bulletin does for that file and seed.
 12. A file that's cut in the middle of a line never gives a bulletin.
+13. Every hour before the earliest one that a WARNING or WATCH heading names has a figure, and an honest median below the warning level.
 
 ## Other rules that a user would notice
 - A level is any 64-bit integer. A negative one is below the datum.
@@ -50,4 +51,4 @@ Rules 1 to 5 hold whenever fewer than a third of the nodes are faulty, whatever 
 - Below a station, any line that doesn't begin with `station` or `nodes` is taken for an hour line. So if a station's only hour line is malformed, the error names that line and not the station's.
 - If the file ends before its `nodes` line or its first station, the error names the line after its last, so an empty file gets `line 1`. But if its last line has no newline, the error names that line.
 - A line with a bad ending is refused for that, whatever else is wrong with it. An earlier bad line still comes first, such as a station that has nothing below it but a comment with a bad ending.
-- `--brief` lists the warnings and then the watches, each by the hour at which it begins, and then the UNKNOWN stations. Ties keep the file's order. The CLEAR stations are only counted, and with none that line is left out.
+- `--brief` lists the warnings and then the watches, each by its WARNING or WATCH hour, and then the UNKNOWN stations. Ties keep the file's order. The CLEAR stations are only counted, and with none that line is left out.

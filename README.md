@@ -75,12 +75,14 @@ An hour's figure is what `run` publishes for its entries with the same seed, and
 | UNKNOWN | an hour has no figure |
 | CLEAR | otherwise |
 
+An hour is in doubt if it has no figure, or if the top of its guaranteed range is at or above the warning level. If one comes before the hour that a WARNING or a WATCH names, the heading adds the earliest, as in `WARNING from +6h, possibly from +0h`.
+
 The peak is the highest figure, at its earliest hour. It says `at least` if an hour has no figure, and is `unknown` if none has one. The last line counts, for each node, the hours with a figure in which an honest node saw it miss a deadline.
 
 The exit code is 0 if every hour has a figure, whatever the warnings, and otherwise 1. It's 2 for a wrong command line or a file that's unreadable or malformed, when the error names the first bad line, and 3 if output was lost. 100 stations for 120 hours from 13 nodes take about half a second. The program can read no file but the one that it's given.
 
 ### In brief
-`--brief` gives just one line to each station that isn't CLEAR, with the same status and peak as in the full bulletin:
+`--brief` gives just one line to each station that isn't CLEAR, with the same heading and peak as in the full bulletin:
 
 ```
 $ tmp/main bulletin --brief coast.txt
@@ -91,7 +93,7 @@ CLEAR: 97 stations
 Missed deadlines: west 1
 ```
 
-Warnings come first and then watches, each with the soonest first, and ties keep the file's order. UNKNOWN stations follow in the file's order, since a missing hour could hide a flood. The CLEAR line is left out if no station is clear. The exit codes and the errors are those of the full bulletin.
+Warnings come first and then watches, each with the soonest first, and ties keep the file's order. That goes by the WARNING or WATCH hour, and not by `possibly from`. UNKNOWN stations follow in the file's order, since a missing hour could hide a flood. The CLEAR line is left out if no station is clear. The exit codes and the errors are those of the full bulletin.
 
 ## How the nodes agree
 Of n nodes, t = (n − 1) / 3 may be faulty, rounded down, and n − t are a quorum. In the first three rounds, each node:
@@ -134,6 +136,7 @@ For `run` and `attack` (src/main.stet, src/simulation.stet, src/attacks.stet, sr
 
 For a bulletin, whatever the faulty nodes send (src/sheet.stet, src/reading.stet, src/bulletin.stet, src/brief.stet and src/main.stet):
 - A station is never CLEAR, or counted as CLEAR in a brief, if one of its hours has no figure, or has an honest median at or above the warning level. With an even number of honest forecasts, that holds for both of the middle ones.
+- Every hour before the earliest one that a WARNING or WATCH heading names has a figure, and an honest median below the warning level. A heading has a `possibly from` hour exactly when an hour before its WARNING or WATCH is in doubt, and it's the earliest of those.
 - An hour has a figure exactly when fewer than a third of its entries are faulty. The figure and its range are those of a run of just those entries with the given seed, so no other hour or station affects them. All of the honest nodes publish that figure, and it's within their forecasts' range.
 - A node is never blamed for an hour in which it was honest. Its count is exactly the hours with a figure in which an honest node saw it miss a deadline.
 - The bulletin keeps every station and hour that was read, in order. It's only tested that none is skipped while the file is read.
@@ -153,5 +156,5 @@ For every command (src/main.stet and src/sheet.stet):
 - That the deadline is 100 ms, and that a node which has given up sends and publishes nothing.
 - That `--seed` varies the late and erratic nodes and no others, and that a run repeats. The compiler also checks that no command reads a clock or the machine's random numbers.
 - All of the printed text, including that the "Guaranteed" and "Rank" lines show the proved numbers. For `run`, it's compared with a plain model on generated groups. The `attack` and `--rounds` tables are compared with examples.
-- A bulletin's text, including that it shows the proved figures, statuses, peaks and counts, which nodes it lists as faulty, and when it says `at least`. It's compared with the reports of one `run` for each hour, on generated files.
-- A brief's text, including that it shows the proved list and count, and that each line has the full bulletin's status and peak. It's compared with a search of the full bulletin's text, on generated files.
+- A bulletin's text, including that it shows the proved figures, statuses, `possibly from` hours, peaks and counts, which nodes it lists as faulty, and when it says `at least`. It's compared with the reports of one `run` for each hour, on generated files.
+- A brief's text, including that it shows the proved list and count, and that each line has the full bulletin's heading and peak. It's compared with a search of the full bulletin's text, on generated files.

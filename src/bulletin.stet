@@ -86,6 +86,41 @@ pub fn Outlook.status(self) -> Status {
   }
 }
 
+spec fn is_doubted(reading: Reading, warning_level: Level) -> Bool {
+  reading.figure is none or is_watched(reading, warning_level)
+}
+
+// Returns the earliest hour in doubt, if that's before the one that a warning or a watch names.
+pub fn Outlook.possible_start(self) -> Int? {
+  // Whatever the faulty nodes sent, no flood or gap comes before both of the hours that are named.
+  claim if @status() is :warning(start) | :watch(start) {
+    every each in @readings {
+      if each.hour.ahead < (result else start) {
+        each.figure is not none and not honest_median_reaches(each.hour.entries, @warning_level)
+      }
+    }
+  }
+
+  claim if result is some(ahead) {
+    @status() is :warning(start) | :watch(start) and ahead < start and any each in @readings {
+      each.hour.ahead == ahead and is_doubted(each, @warning_level)
+    }
+  }
+
+  claim if @status() is :warning(start) | :watch(start) {
+    every each in @readings {
+      if is_doubted(each, @warning_level) { (result else start) <= each.hour.ahead }
+    }
+  }
+
+  if @status() is not :warning(start) | :watch(start) { return none }
+
+  @readings
+    .filter_map(each => if each.is_in_doubt(@warning_level) { some(each.hour.ahead) } else { none })
+    .filter(ahead => ahead < start)
+    .min()
+}
+
 spec fn is_peak_of(readings: [Reading], found: Peak?) -> Bool {
   peak = found else return every each in readings { each.figure is none }
   every each in readings {

@@ -23,6 +23,16 @@ test "a station's status is the first that fits, from the first hour that does" 
   expect outlook_of([low, low]).status() == :clear
 }
 
+test "the possible start is the earliest hour in doubt, if that's before the warning or the watch" {
+  expect outlook_of([low, hidden, lost, high]).possible_start() == 6
+  expect outlook_of([low, lost, hidden, high]).possible_start() == 6
+  expect outlook_of([lost, low, hidden]).possible_start() == 0
+  expect outlook_of([low, high, lost, hidden]).possible_start() is none
+  expect outlook_of([low, hidden, lost]).possible_start() is none
+  expect outlook_of([lost, low]).possible_start() is none
+  expect outlook_of([low, low]).possible_start() is none
+}
+
 test "the peak is the highest figure, at its earliest hour" {
   expect outlook_of([low, high, at_level, high]).peak() == Peak { level: 250, ahead: 6 }
   expect outlook_of([lost, hidden, low]).peak() == Peak { level: 160, ahead: 12 }

@@ -34,7 +34,8 @@ fn section(outlook: Outlook, nodes: [Text]) -> Text {
 }
 
 fn heading(outlook: Outlook) -> Text {
-  "{outlook.name} ({outlook.warning_level} cm): {status_words(outlook.status())}"
+  doubt = if outlook.possible_start() is some(ahead) { ", possibly from +{ahead}h" } else { "" }
+  "{outlook.name} ({outlook.warning_level} cm): {status_words(outlook.status())}{doubt}"
 }
 
 fn status_words(status: Status) -> Text {

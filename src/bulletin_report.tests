@@ -46,12 +46,14 @@ fn plain_section(
   edit missed: [Int],
 ) -> Text {
   var lines = "", figures = List<(Int, Int)>(), warnings = List<Int>(), watches = List<Int>()
+  var gaps = List<Int>()
   for at, forecasters in hours {
     ahead = 3 * at
     ids = List.filled_by(forecasters.size, id => id)
     faulty = ids.filter(id => forecasters[id].conduct != :honest)
     if 3 * faulty.size >= ids.size {
       lines += "  +{ahead}h none, faulty: {faulty.map(id => "n{id}").join(" ")}\n"
+      gaps.push(ahead)
       continue
     }
 
@@ -73,6 +75,11 @@ fn plain_section(
   var status = if has_gap { "UNKNOWN" } else { "CLEAR" }
   if watches.min() is some(ahead) { status = "WATCH from +{ahead}h" }
   if warnings.min() is some(ahead) { status = "WARNING from +{ahead}h" }
+  if (warnings.min() else watches.min()) is some(start)
+      and (gaps + watches).min() is some(doubt)
+      and doubt < start {
+    status += ", possibly from +{doubt}h"
+  }
 
   var peak = "unknown"
   if figures.sorted_by(((figure, ahead)) => (-figure, ahead)).first() is some((figure, ahead)) {
@@ -149,7 +156,7 @@ fn brief_by_hand(full: Str) -> Text {
   var text = ""
   for status in statuses + ["UNKNOWN"] {
     for place, heading in headings {
-      if heading.ends_with(status) { text += "{heading}, {peaks[place].trim()}\n" }
+      if heading.contains(": {status}") { text += "{heading}, {peaks[place].trim()}\n" }
     }
   }
 

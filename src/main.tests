@@ -304,7 +304,7 @@ test "a station is on watch if liars could be hiding a flood" with scenarios {
       +3h 160 cm (160 to 160)
       peak 160 cm at +0h
 
-    Lowestoft (200 cm): WARNING from +3h
+    Lowestoft (200 cm): WARNING from +3h, possibly from +0h
       +0h 160 cm (160 to 200)
       +3h 200 cm (200 to 200)
       +6h 250 cm (250 to 260)
@@ -343,7 +343,7 @@ test "an hour with a third or more faulty has no figure, and blames nobody" with
       +0h none, faulty: a b c d
       peak unknown
 
-    Wick (300 cm): WATCH from +6h
+    Wick (300 cm): WATCH from +6h, possibly from +0h
       +0h none, faulty: a b
       +6h 260 cm (250 to 300)
       +12h 260 cm (250 to 270)
@@ -500,7 +500,7 @@ test "a brief puts the soonest first, keeps the order of ties, and needs no CLEA
 
     """
   expected = """
-    Rye (300 cm): WARNING from +9h, peak 350 cm at +24h
+    Rye (300 cm): WARNING from +9h, possibly from +0h, peak 350 cm at +24h
     Deal (300 cm): WARNING from +9h, peak 301 cm at +9h
     Whitby (300 cm): WARNING from +12h, peak 300 cm at +12h
     Aberdeen (300 cm): WARNING from +100h, peak 400 cm at +100h

@@ -102,6 +102,8 @@ pub fn Reading.may_reach(self, level: Level) -> Bool {
   @figure is some(figure) and figure.guaranteed.high >= level
 }
 
+pub fn Reading.is_in_doubt(self, level: Level) -> Bool { @figure is none or @may_reach(level) }
+
 pub fn Reading.blames(self, id: Size) -> Bool {
   require id < @hour.entries.size
   claim if result { @figure is not none and @hour.entries[id].conduct != :honest }

@@ -58,15 +58,15 @@ expect_exit 0 bulletin surge.txt
 [ "$(wc -l < out)" -eq 12301 ] || { echo "expected 123 lines for each station, and 1 more"; exit 1; }
 expect_text out 'Pier 78 (200 cm): CLEAR'
 expect_text out 'Pier 79 (200 cm): WATCH from +119h'
-expect_text out 'Pier 81 (200 cm): WARNING from +119h'
+expect_text out 'Pier 81 (200 cm): WARNING from +119h, possibly from +117h'
 expect_text out 'peak 219 cm at +119h'
 expect_text out 'Missed deadlines: a 12000, b 12000'
 
 expect_exit 0 bulletin --brief surge.txt
 awk 'BEGIN {
   for (station = 100; station >= 81; station--)
-    printf "Pier %d (200 cm): WARNING from +%dh, peak %d cm at +119h\n",
-      station, 200 - station, station + 119
+    printf "Pier %d (200 cm): WARNING from +%dh, possibly from +%dh, peak %d cm at +119h\n",
+      station, 200 - station, 198 - station, station + 119
   print "Pier 80 (200 cm): WATCH from +118h, peak 199 cm at +119h"
   print "Pier 79 (200 cm): WATCH from +119h, peak 198 cm at +119h"
   print "CLEAR: 78 stations"
