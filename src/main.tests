@@ -714,3 +714,38 @@ test "a warning says if an earlier hour is in doubt" with scenarios {
     expect bulletin_from(contents) == CommandResult { exit_code: 1, stdout: expected }
   })
 }
+
+test "an outage that leaves no figure still shows what to repair" with scenarios {
+  contents = """
+    nodes a b c d
+    station Whitby 300
+    0 100 100 100 100
+    6 - - 400 400
+    station Wick 300
+    0 100:late 0:downplay 0:silent 250
+    3 250 260 300 310
+    station Dover 300
+    0 0:downplay 100 310 320
+    6 400 400 400 400
+    station Leith 300
+    0 - 0:erratic 0:divisive 200
+    station Rye 300
+    3 310 310 310 310
+    station Cromer 300
+    0 - 100 110 120
+
+    """
+  expected = """
+    Rye (300 cm): WARNING from +3h, peak 310 cm at +3h
+    Dover (300 cm): WARNING from +6h, possibly from +0h, peak 400 cm at +6h
+    Wick (300 cm): WATCH from +3h, possibly from +0h, peak at least 260 cm at +3h
+    Whitby (300 cm): UNKNOWN, peak at least 100 cm at +0h
+    Leith (300 cm): UNKNOWN, peak unknown
+    CLEAR: 1 station
+    Missed deadlines: a 4, b 1, c 1
+
+    """
+  with_tool(() => {
+    expect bulletin_from(contents, "--brief") == CommandResult { exit_code: 1, stdout: expected }
+  })
+}
