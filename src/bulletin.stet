@@ -144,12 +144,19 @@ pub fn Outlook.peak(self) -> Peak? {
   peak
 }
 
+spec fn is_missed(reading: Reading, id: Size) -> Bool {
+  if reading.figure is some(figure) {
+    figure.missed_deadline.get(id) == true
+  } else {
+    reading.hour.entries.get(id) is some(entry) and entry.conduct is :silent | :late
+  }
+}
+
 // Counts the hours, at all stations, for which this node is blamed.
 pub fn Bulletin.missed_hours(self, id: Size) -> Int {
   require id < @nodes.size
   spec all = @outlooks.flat_map(outlook => outlook.readings)
-  claim result
-    == all.count(each => each.figure is some(figure) and figure.missed_deadline.get(id) == true)
+  claim result == all.count(each => is_missed(each, id))
   claim result <= all.count(each => each.hour.entries.get(id)?.conduct != :honest)
 
   @outlooks.flat_map(outlook => outlook.readings.filter(each => each.blames(id))).size

@@ -131,6 +131,20 @@ test "every hour before those that a heading names has a figure, and no honest f
   }
 }
 
+test "a node is counted for every hour that it's down, and none in which it's never late" (
+  node_count: NodeCount,
+  stations: Stations,
+  seed: Int,
+) {
+  bulletin = from_sheet(parse(file_of(node_count, stations)), seed)
+  hours = stations.flat_map(((_, rows)) => rows.map(row => row.entries(node_count)))
+  for id in 0..node_count {
+    silent = hours.count(entries => entries[id].conduct == :silent)
+    late = hours.count(entries => entries[id].conduct == :late)
+    expect silent <= bulletin.missed_hours(id) <= silent + late
+  }
+}
+
 test "levels and hours may be at the ends of Int" {
   (low, high) = (Int.min_value(), Int.max_value())
   text = "nodes a b\nstation X {high}\n0 {low} {low}\n{high} {low} {high}\n"
