@@ -40,7 +40,7 @@ Rules 1 to 5 hold whenever fewer than a third of the nodes are faulty, whatever 
 - Ranks count from 1 at the lowest honest forecast. A figure that ties with several shows all of their ranks. The "Guaranteed" line's ranks take no account of ties, so a tied figure's ranks may reach beyond them.
 
 ### In a bulletin
-- An hour has a figure exactly when fewer than a third of its entries are faulty. Any other hour names its faulty nodes, and counts toward nobody's missed deadlines.
+- An hour has a figure exactly when fewer than a third of its entries are faulty. Any other hour names its faulty nodes, and counts once toward the missed deadlines of each that's silent or late, whatever the seed.
 - Every hour is run with the same seed, so equal entries give equal figures.
 - A station's status is the first that fits: WARNING if a figure reaches the warning level, WATCH if the top of a guaranteed range does, UNKNOWN if an hour has no figure, and CLEAR.
 - The peak is the highest figure, at its earliest hour.

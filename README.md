@@ -59,7 +59,7 @@ Hoek van Holland (300 cm): WARNING from +6h
   +12h none, faulty: east west
   peak at least 310 cm at +6h
 
-Missed deadlines: west 1
+Missed deadlines: east 1, west 2
 ```
 
 The `nodes` line comes first, with distinct names. Each station has a distinct name, its warning level, and one or more hour lines. Those have the hours ahead, which rise from 0 or more, and an entry for each node. An entry is written as for `run`, or is `-`, which means `0:silent`. Words are separated by spaces or tabs, lines may end in CRLF, and blank lines and those whose first word begins with `#` are skipped. A name can't have a `#` anywhere in it, so a comment needs a line of its own.
@@ -77,7 +77,7 @@ An hour's figure is what `run` publishes for its entries with the same seed, and
 
 An hour is in doubt if it has no figure, or if the top of its guaranteed range is at or above the warning level. If one comes before the hour that a WARNING or a WATCH names, the heading adds the earliest, as in `WARNING from +6h, possibly from +0h`.
 
-The peak is the highest figure, at its earliest hour. It says `at least` if an hour has no figure, and is `unknown` if none has one. The last line counts, for each node, the hours with a figure in which an honest node saw it miss a deadline.
+The peak is the highest figure, at its earliest hour. It says `at least` if an hour has no figure, and is `unknown` if none has one. The last line counts, for each node, the hours with a figure in which an honest node saw it miss a deadline, and the hours without one in which its entry is `-`, silent or late.
 
 The exit code is 0 if every hour has a figure, whatever the warnings, and otherwise 1. It's 2 for a wrong command line or a file that's unreadable or malformed, when the error names the first bad line, and 3 if output was lost. 100 stations for 120 hours from 13 nodes take about half a second. The program can read no file but the one that it's given.
 
@@ -90,7 +90,7 @@ Hoek van Holland (300 cm): WARNING from +6h, peak at least 310 cm at +6h
 Harwich (200 cm): WATCH from +3h, peak 100 cm at +3h
 Whitby (300 cm): UNKNOWN, peak at least 100 cm at +0h
 CLEAR: 97 stations
-Missed deadlines: west 1
+Missed deadlines: east 2, west 3
 ```
 
 Warnings come first and then watches, each with the soonest first, and ties keep the file's order. That goes by the WARNING or WATCH hour, and not by `possibly from`. UNKNOWN stations follow in the file's order, since a missing hour could hide a flood. The CLEAR line is left out if no station is clear. The exit codes and the errors are those of the full bulletin.
@@ -138,7 +138,7 @@ For a bulletin, whatever the faulty nodes send (src/sheet.stet, src/reading.stet
 - A station is never CLEAR, or counted as CLEAR in a brief, if one of its hours has no figure, or has an honest median at or above the warning level. With an even number of honest forecasts, that holds for both of the middle ones.
 - Every hour before the earliest one that a WARNING or WATCH heading names has a figure, and an honest median below the warning level. A heading has a `possibly from` hour exactly when an hour before its WARNING or WATCH is in doubt, and it's the earliest of those.
 - An hour has a figure exactly when fewer than a third of its entries are faulty. The figure and its range are those of a run of just those entries with the given seed, so no other hour or station affects them. All of the honest nodes publish that figure, and it's within their forecasts' range.
-- A node is never blamed for an hour in which it was honest. Its count is exactly the hours with a figure in which an honest node saw it miss a deadline.
+- A node is never blamed for an hour in which it was honest. Its count is exactly the hours with a figure in which an honest node saw it miss a deadline, and those without one in which it's marked silent or late. That a silent node is always seen to miss one is only tested.
 - The bulletin keeps every station and hour that was read, in order. It's only tested that none is skipped while the file is read.
 - A station's status is the first in the table that fits, and its peak is its highest figure. Each is dated by the first such hour in the file.
 - A brief is made from the same figures as the full bulletin. It lists each station that isn't CLEAR once, in the order given above, and counts exactly the rest.

@@ -159,5 +159,10 @@ pub fn Bulletin.missed_hours(self, id: Size) -> Int {
   claim result == all.count(each => is_missed(each, id))
   claim result <= all.count(each => each.hour.entries.get(id)?.conduct != :honest)
 
-  @outlooks.flat_map(outlook => outlook.readings.filter(each => each.blames(id))).size
+  // Only the hours ahead are gathered, since copying whole readings for each node is slow.
+  missed = @outlooks.flat_map(outlook => {
+    outlook.readings.filter_map(each => if each.blames(id) { some(each.hour.ahead) } else { none })
+  })
+
+  missed.size
 }

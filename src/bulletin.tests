@@ -40,7 +40,7 @@ test "the peak is the highest figure, at its earliest hour" {
   expect outlook_of([lost, lost]).peak() is none
 }
 
-test "missed deadlines count the hours with a figure, at every station" {
+test "missed deadlines count the hours with a figure and without, at every station" {
   bulletin = bulletin_of("""
     station Wick 300
     0 - 1 2 3
@@ -51,6 +51,6 @@ test "missed deadlines count the hours with a figure, at every station" {
     1 1 2 3 -
 
     """)
-  expect List.filled_by(4, id => bulletin.missed_hours(id)) == [2, 0, 0, 1]
+  expect List.filled_by(4, id => bulletin.missed_hours(id)) == [3, 1, 0, 1]
   expect not bulletin.is_complete() and bulletin.outlooks[1].is_complete()
 }

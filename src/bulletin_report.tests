@@ -54,6 +54,10 @@ fn plain_section(
     if 3 * faulty.size >= ids.size {
       lines += "  +{ahead}h none, faulty: {faulty.map(id => "n{id}").join(" ")}\n"
       gaps.push(ahead)
+      for id in ids {
+        if forecasters[id].conduct is :silent | :late { missed[id] += 1 }
+      }
+
       continue
     }
 

@@ -268,7 +268,7 @@ test "a bulletin has each hour's figure, the warning, the peak and what to repai
       +12h none, faulty: east west
       peak at least 310 cm at +6h
 
-    Missed deadlines: west 1
+    Missed deadlines: east 1, west 2
 
     """
   with_tool(() => {
@@ -318,7 +318,8 @@ test "a station is on watch if liars could be hiding a flood" with scenarios {
   })
 }
 
-test "an hour with a third or more faulty has no figure, and blames nobody" with scenarios {
+test "an hour with a third or more faulty has no figure, and blames the silent and late"
+    with scenarios {
   contents = """
     nodes a b c d
     station Whitby 300
@@ -350,7 +351,7 @@ test "an hour with a third or more faulty has no figure, and blames nobody" with
       +18h 210 cm (200 to 220)
       peak at least 260 cm at +6h
 
-    Missed deadlines: a 2, d 1
+    Missed deadlines: a 4, b 1, c 2, d 3
 
     """
   with_tool(() => {
@@ -469,7 +470,7 @@ test "a brief has a line for each warning and watch, and counts the clear statio
     Hoek van Holland (300 cm): WARNING from +6h, peak at least 310 cm at +6h
     Harwich (200 cm): WATCH from +3h, peak 100 cm at +3h
     CLEAR: 2 stations
-    Missed deadlines: west 1
+    Missed deadlines: east 1, west 2
 
     """
   with_tool(() => {
@@ -574,7 +575,7 @@ test "a brief is made with the given seed" with scenarios {
   expected = """
     Deal (200 cm): WARNING from +5h, peak 200 cm at +5h
     Dover (250 cm): WATCH from +0h, peak at least 200 cm at +0h
-    Missed deadlines: a 2, c 1
+    Missed deadlines: a 3, b 1, c 1
 
     """
   with_tool(() => {
@@ -602,7 +603,7 @@ test "a brief gives an unknown station its own line, and never counts it as clea
     Whitby (300 cm): UNKNOWN, peak at least 100 cm at +0h
     Leith (300 cm): UNKNOWN, peak unknown
     CLEAR: 1 station
-    Missed deadlines: a 1
+    Missed deadlines: a 2, b 1, c 2, d 2
 
     """
   with_tool(() => {

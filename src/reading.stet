@@ -106,7 +106,9 @@ pub fn Reading.is_in_doubt(self, level: Level) -> Bool { @figure is none or @may
 
 pub fn Reading.blames(self, id: Size) -> Bool {
   require id < @hour.entries.size
-  claim if result { @figure is not none and @hour.entries[id].conduct != :honest }
+  claim if result { @hour.entries[id].conduct != :honest }
 
-  @figure is some(figure) and figure.missed_deadline[id]
+  // An hour with no figure isn't run, so only its entries can say who was down or slow.
+  figure = @figure else return @hour.entries[id].conduct is :silent | :late
+  figure.missed_deadline[id]
 }
