@@ -116,9 +116,16 @@ test "a bulletin says what one run for each hour would" (
 
 test "every hour before those that a heading names has a figure, and no honest flood" (
   node_count: NodeCount,
-  stations: Stations,
+  drawn: Stations,
   seed: Int,
 ) {
+  // A drawn station that floods seldom begins calm, so they're also tried with a calm first hour.
+  calm = Row { forecasts: [-3; 7], faults: [] }
+  var stations = drawn
+  if each(false, true) {
+    for edit station in stations { station.1[0] = calm }
+  }
+
   bulletin = from_sheet(parse(file_of(node_count, stations)), seed)
   for heading in (of_bulletin(bulletin) + of_brief(bulletin)).lines() {
     named = heading.split_text("from +").filter_map(part => part.cut('h').0.to_int())
