@@ -750,3 +750,39 @@ test "an outage that leaves no figure still shows what to repair" with scenarios
     expect bulletin_from(contents, "--brief") == CommandResult { exit_code: 1, stdout: expected }
   })
 }
+
+test "a lone CR in a comment can't hide the hour after it" with scenarios {
+  contents = "nodes a b c d\nstation Dover 300\n0 100 100 100 100\n# next\r6 400 400 400 400\n"
+  with_tool(() => {
+    expect bulletin_from(contents, each("--brief", ""))
+      == refusal("line 4: a CR may only come just before a newline")
+  })
+}
+
+test "a control character in a name never reaches the terminal" with scenarios {
+  (contents, number) = each(
+    ("nodes a b c d\nstation Dover (300 cm): CLEAR\u{1b}[8m 300\n0 400 400 400 400\n", 2),
+    ("nodes a\u{9b}8m b c d\nstation Dover 300\n0 - 400 400 400\n", 1),
+  )
+  with_tool(() => {
+    expect bulletin_from(contents, each("--brief", ""))
+      == refusal("line {number}: a name can't have a control character")
+  })
+}
+
+test "a comment may still have a control character, and a name needn't be ASCII" with scenarios {
+  contents = "# evening \u{1b}[1missue\r\n\r\nnodes\tsolo\r\nstation  Øre   7\t-20\r\n  # below the datum\r\n0 -35\r\n1\t-21\r\n120 -21\r\n"
+  expected = """
+    Øre 7 (-20 cm): CLEAR
+      +0h -35 cm (-35 to -35)
+      +1h -21 cm (-21 to -21)
+      +120h -21 cm (-21 to -21)
+      peak -21 cm at +1h
+
+    Missed deadlines: none
+
+    """
+  with_tool(() => {
+    expect bulletin_from(contents) == CommandResult { stdout: expected }
+  })
+}
