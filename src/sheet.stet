@@ -2,8 +2,11 @@
 import ./levels { Level }
 import ./simulation { Forecaster }
 
-// A node's or a station's name. It can't hold a note, which might end in a number.
-pub type Name = Text where not it.has('#')
+// A node's or a station's name. It can't hold a note, which might end in a number. And it's printed
+// as it is, so it can't hold a control character, which a terminal might obey.
+pub type Name = Text where not it.has('#') and not it.chars.any(char => is_control(char))
+
+fn is_control(char: Char) -> Bool { Int(char) is 0..=0x1f | 0x7f..=0x9f }
 
 pub data Hour { ahead: Int, entries: List<Forecaster> }
 
@@ -46,6 +49,13 @@ pub fn parse(contents: [u8]) -> Sheet {
 
   // So a file that's cut in the middle of a line is always refused.
   claim if succeeds { contents.last() == '\n' }
+
+  // So no line can hide in another that only seems to have ended.
+  claim if succeeds {
+    every at, byte in contents {
+      if byte == '\r' { contents.get(at + 1) == '\n' }
+    }
+  }
 
   bad_ending = first_bad_ending(contents) else return parse_lines(contents)
 

@@ -143,3 +143,37 @@ test "a file that's cut in the middle of a line is refused at that line" (tables
     expect parse(kept) fails BadLine(bad) and bad.number == kept.count("\n") + 1
   }
 }
+
+test "a CR anywhere but just before a newline makes its line bad" (tables: Tables) {
+  text = "# first\n{file_of(tables).0} \t\n# last\n"
+  for at in 0..=text.size {
+    (before, after) = (text[..at], text[at..])
+    if after.starts_with("\n") {
+      expect parse("{before}\r{after}") == parse(text)
+      expect parse("{before}\r\r{after}") fails BadLine(bad)
+        and bad.number == before.count("\n") + 1
+    } else {
+      expect parse("{before}\r{after}") fails BadLine(bad) and bad.number == before.count("\n") + 1
+    }
+  }
+}
+
+test "a name may have any character but # or a control, and a comment any but CR" (drawn: Char) {
+  (before, after) = (each("", "b"), each("", "c"))
+  for char in List.filled_by(256, code => Char(u8(code))) + [drawn] {
+    if char is '\n' | '\r' { continue }
+    expect parse("#{char}x\nnodes a\nstation X 1\n0 1\n") succeeds
+    if char is ' ' | '\t' { continue }
+
+    name = "{before}{char}{after}"
+    as_node = "nodes {name}\nstation X 1\n0 1\n"
+    as_station = "nodes a\nstation X {name} 1\n0 1\n"
+    if char != '#' and (' ' < char <= '~' or char >= '\u{a0}') {
+      expect parse(as_node).nodes == [name]
+      expect parse(as_station).stations[0].name == "X {name}"
+    } else {
+      expect parse(as_node) fails BadLine { number: 1, .. }
+      expect parse(as_station) fails BadLine { number: 2, .. }
+    }
+  }
+}
