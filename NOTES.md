@@ -45,10 +45,10 @@ Rules 1 to 5 hold whenever fewer than a third of the nodes are faulty, whatever 
 - A station's status is the first that fits: WARNING if a figure reaches the warning level, WATCH if the top of a guaranteed range does, UNKNOWN if an hour has no figure, and CLEAR.
 - The peak is the highest figure, at its earliest hour.
 - A node's missed deadlines count once for each hour, however many it missed and however many honest nodes saw it.
-- The file is UTF-8, and may begin with a byte order mark. A comment may hold any bytes.
+- The file is UTF-8, and may begin with a byte order mark. A comment may hold any bytes but a CR that isn't just before its newline.
 - Only spaces and tabs separate words. Names are compared byte for byte, and printed as they're written.
 - The hours ahead and the warning level are read as a forecast is: 64-bit integers, which may have a sign or leading zeros.
 - Below a station, any line that doesn't begin with `station` or `nodes` is taken for an hour line. So if a station's only hour line is malformed, the error names that line and not the station's.
 - If the file ends before its `nodes` line or its first station, the error names the line after its last, so an empty file gets `line 1`. But if its last line has no newline, the error names that line.
-- A line with a bad ending is refused for that, whatever else is wrong with it. An earlier bad line still comes first, such as a station that has nothing below it but a comment with a bad ending.
+- A line that has a stray CR, or no newline, is refused for that, whatever else is wrong with it. An earlier bad line still comes first, such as a station that has nothing below it but the bad comment. A CR as the file's last byte counts as a missing newline.
 - `--brief` lists the warnings and then the watches, each by its WARNING or WATCH hour, and then the UNKNOWN stations. Ties keep the file's order. The CLEAR stations are only counted, and with none that line is left out.

@@ -62,7 +62,7 @@ Hoek van Holland (300 cm): WARNING from +6h
 Missed deadlines: east 1, west 2
 ```
 
-The `nodes` line comes first, with distinct names. Each station has a distinct name, its warning level, and one or more hour lines. Those have the hours ahead, which rise from 0 or more, and an entry for each node. An entry is written as for `run`, or is `-`, which means `0:silent`. Words are separated by spaces or tabs, lines may end in CRLF, and blank lines and those whose first word begins with `#` are skipped. A name can't have a `#` anywhere in it, so a comment needs a line of its own.
+The `nodes` line comes first, with distinct names. Each station has a distinct name, its warning level, and one or more hour lines. Those have the hours ahead, which rise from 0 or more, and an entry for each node. An entry is written as for `run`, or is `-`, which means `0:silent`. Words are separated by spaces or tabs, lines may end in CRLF, and blank lines and those whose first word begins with `#` are skipped. A name can't have a `#` anywhere in it, so a comment needs a line of its own. Nor can it have a control character (U+0000 to U+001F, or U+007F to U+009F). A CR anywhere but just before a newline makes its line bad, even in a comment.
 
 The last line has to end in a newline, whatever it holds, so a file that's cut in the middle of a line is refused. **A cut exactly between lines can't be seen.** If what's left is a good file, it gives a bulletin without the lost hours and stations, and may call a flooding station CLEAR.
 
@@ -142,7 +142,8 @@ For a bulletin, whatever the faulty nodes send (src/sheet.stet, src/reading.stet
 - The bulletin keeps every station and hour that was read, in order. It's only tested that none is skipped while the file is read.
 - A station's status is the first in the table that fits, and its peak is its highest figure. Each is dated by the first such hour in the file.
 - A brief is made from the same figures as the full bulletin. It lists each station that isn't CLEAR once, in the order given above, and counts exactly the rest.
-- A file that doesn't end in a newline is refused, so one that's cut in the middle of a line never gives a bulletin.
+- A file that doesn't end in a newline is refused, so one that's cut in the middle of a line never gives a bulletin. So is a file with a CR anywhere but just before a newline.
+- No station or node in a bulletin has a `#` or a control character in its name. Which characters count as controls is only tested, and so is that other names are accepted.
 - Unless output is lost, the exit code is 0 if every hour has a figure, and otherwise 1. A file that can't be read or is refused gets 2, and no bulletin.
 
 For every command (src/main.stet and src/sheet.stet):

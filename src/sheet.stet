@@ -22,6 +22,7 @@ pub fn Station.has_entries_for(self, node_count: Int) -> Bool {
 
 pub table Problem  | message: LogLine {
   cut_short        | "the last line has no newline, so the file may be cut short"
+  stray_cr         | "a CR may only come just before a newline"
   no_nodes         | "expected `nodes` and one or more names"
   nodes_again      | "the nodes have been named already"
   repeated_node    | "two nodes have the same name"
@@ -29,6 +30,7 @@ pub table Problem  | message: LogLine {
   repeated_station | "an earlier station has the same name"
   not_utf8         | "a name isn't UTF-8"
   hash_in_name     | "a name can't have a `#`, and a comment needs a line of its own"
+  control_in_name  | "a name can't have a control character"
   no_hours         | "the station has no hours"
   bad_hour         | "expected the hours ahead, as a whole number from 0 up"
   hour_not_rising  | "the hours ahead must rise within a station"
@@ -68,8 +70,18 @@ pub fn parse(contents: [u8]) -> Sheet {
 }
 
 fn first_bad_ending(contents: [u8]) -> BadLine? {
+  var number = 1
+  for at, byte in contents {
+    if byte == '\n' { number += 1 }
+
+    // A CR that ends the file is more likely a CRLF that was cut short.
+    if byte == '\r' and contents.get(at + 1) is some(next) and next != '\n' {
+      return BadLine { number, problem: :stray_cr }
+    }
+  }
+
   if contents.is_empty() or contents.last() == '\n' { return none }
-  BadLine { number: contents.count(byte => byte == '\n') + 1, problem: :cut_short }
+  BadLine { number, problem: :cut_short }
 }
 
 fn parse_lines(contents: [u8]) -> Sheet {
@@ -137,6 +149,7 @@ fn parse_station(line: Line) -> (Name, Level) {
 fn parse_name(bytes: [u8], line: Line) -> Name {
   name = bytes.utf8() else fail line.error(:not_utf8)
   if name.has('#') { fail line.error(:hash_in_name) }
+  if name.chars.any(char => is_control(char)) { fail line.error(:control_in_name) }
   name
 }
 

@@ -30,8 +30,8 @@ test "spacing, line endings and comments make no difference" {
 }
 
 test "a name may be a keyword or a number, and only spaces and tabs end it" {
-  sheet = parse("nodes nodes 2 A a b\u{c}c\nstation station  Ærø 1 2\n0 1 2 3 4 5\n")
-  expect sheet.nodes == ["nodes", "2", "A", "a", "b\u{c}c"]
+  sheet = parse("nodes nodes 2 A a b\u{a0}c\nstation station  Ærø 1 2\n0 1 2 3 4 5\n")
+  expect sheet.nodes == ["nodes", "2", "A", "a", "b\u{a0}c"]
   expect sheet.stations.map(station => (station.name[..], station.warning_level))
     == [("station Ærø 1", 2)]
 }
@@ -44,6 +44,7 @@ test "the error has the first bad line, counting every line" {
     ("station X 1\nnodes a\n0 1\n", 1, Problem.no_nodes),
     ("nodes a b a\nstation X 1\n0 1 2 3\n", 1, Problem.repeated_node),
     ("nodes a #2\nstation X 1\n0 1 2\n", 1, Problem.hash_in_name),
+    ("nodes b\u{c}c\nstation X 1\n0 1\n", 1, Problem.control_in_name),
     ("nodes a\nnodes b\nstation X 1\n0 1\n", 2, Problem.nodes_again),
     ("nodes a\nstation X 1\nnodes a\n0 1\n", 3, Problem.nodes_again),
     ("nodes a\nstation X 1\n0 1\nnodes a\n", 4, Problem.nodes_again),
@@ -68,7 +69,11 @@ test "the error has the first bad line, counting every line" {
     ("nodes a\nstation X 1\n0 1 # high\n", 3, Problem.wrong_count),
     ("nodes a\nstation X 1\n0 1:sly\n", 3, Problem.bad_entry),
     ("nodes a\nstation X 1\n0 -:late\n", 3, Problem.bad_entry),
-    ("nodes a\nstation X 1\n0 1\r \n", 3, Problem.bad_entry),
+    ("nodes a\nstation X 1\n0 1\r \n", 3, Problem.stray_cr),
+    ("nodes a\rstation X 1\r0 1\r", 1, Problem.stray_cr),
+    ("nodes a\nstation X 1\n0 1\n#\r6 1\nx\n7 1", 4, Problem.stray_cr),
+    ("nodes a\nstation X 1\n0 x\n#\r6 1\n", 3, Problem.bad_entry),
+    ("nodes a\nstation X 1\n#\r6 1\n", 2, Problem.no_hours),
     ("# nothing", 1, Problem.cut_short),
     ("nodes a", 1, Problem.cut_short),
     ("nodes a\nstation X 1\n0", 3, Problem.cut_short),
