@@ -1,7 +1,7 @@
 # Notes
 
 ## Open questions about the spec
-- **How should `--brief` show an UNKNOWN station?** Its ticket gives lines only to warnings and watches, and sums up the rest as CLEAR. For an UNKNOWN station that would break rule 8, so we give it a line of its own, after the watches and in the file's order, and don't count it as CLEAR. If many stations lose an hour, the brief may then outgrow a screen. One line such as `UNKNOWN: 40 stations` would fit, but wouldn't say which they are.
+- **Should other characters that change how a line looks be refused too?** We refuse just the ones that the owner listed. So a name may hold a mark that reverses the text after it (U+202E), and a terminal that obeys it shows the heading backward. And a comment may hold a line separator (U+0085 or U+2028), so an hour that an editor shows on the next line is skipped as part of the comment.
 
 ## Rules that must always hold
 Rules 1 to 5 hold whenever fewer than a third of the nodes are faulty, whatever those nodes send. Rules 6 to 13 hold however many are faulty.
@@ -51,4 +51,4 @@ Rules 1 to 5 hold whenever fewer than a third of the nodes are faulty, whatever 
 - Below a station, any line that doesn't begin with `station` or `nodes` is taken for an hour line. So if a station's only hour line is malformed, the error names that line and not the station's.
 - If the file ends before its `nodes` line or its first station, the error names the line after its last, so an empty file gets `line 1`. But if its last line has no newline, the error names that line.
 - A line that has a stray CR, or no newline, is refused for that, whatever else is wrong with it. An earlier bad line still comes first, such as a station that has nothing below it but the bad comment. A CR as the file's last byte counts as a missing newline.
-- `--brief` lists the warnings and then the watches, each by its WARNING or WATCH hour, and then the UNKNOWN stations. Ties keep the file's order. The CLEAR stations are only counted, and with none that line is left out.
+- `--brief` lists the warnings and then the watches, each by its WARNING or WATCH hour, and then gives each UNKNOWN station a line. Ties, and the UNKNOWN stations, keep the file's order. The CLEAR stations are only counted, and with none that line is left out.
