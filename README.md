@@ -138,11 +138,11 @@ For a bulletin, whatever the faulty nodes send (src/sheet.stet, src/reading.stet
 - A station is never CLEAR, or counted as CLEAR in a brief, if one of its hours has no figure, or has an honest median at or above the warning level. With an even number of honest forecasts, that holds for both of the middle ones.
 - Every hour before the earliest one that a WARNING or WATCH heading names has a figure, and an honest median below the warning level. A heading has a `possibly from` hour exactly when an hour before its WARNING or WATCH is in doubt, and it's the earliest of those.
 - An hour has a figure exactly when fewer than a third of its entries are faulty. The figure and its range are those of a run of just those entries with the given seed, so no other hour or station affects them. All of the honest nodes publish that figure, and it's within their forecasts' range.
-- A node is never blamed for an hour in which it was honest. Its count is exactly the hours with a figure in which an honest node saw it miss a deadline, and those without one in which it's marked silent or late. That a silent node is always seen to miss one is only tested.
+- A node is never blamed for an hour in which it was honest. Its count is exactly the hours with a figure in which an honest node saw it miss a deadline, and those without one in which it's marked silent or late. It's only tested that, in an hour with a figure, a silent node is always seen to miss one.
 - The bulletin keeps every station and hour that was read, in order. It's only tested that none is skipped while the file is read.
 - A station's status is the first in the table that fits, and its peak is its highest figure. Each is dated by the first such hour in the file.
 - A brief is made from the same figures as the full bulletin. It lists each station that isn't CLEAR once, in the order given above, and counts exactly the rest.
-- A file that doesn't end in a newline is refused, so one that's cut in the middle of a line never gives a bulletin. So is a file with a CR anywhere but just before a newline.
+- A file that doesn't end in a newline is refused, so one that's cut in the middle of a line never gives a bulletin. Nor does a file with a CR anywhere but just before a newline.
 - No station or node in a bulletin has a `#` or a control character in its name. Which characters count as controls is only tested, and so is that other names are accepted.
 - Unless output is lost, the exit code is 0 if every hour has a figure, and otherwise 1. A file that can't be read or is refused gets 2, and no bulletin.
 
