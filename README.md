@@ -110,10 +110,14 @@ Then the first t + 1 nodes lead in turn, for four rounds each:
 A node counts anyone who misses a deadline as faulty. If it counts more than t, it publishes nothing. The rules are in src/node.stet.
 
 ## What's proved
-Three limits apply to everything here:
+These limits apply to everything here:
 - **The commands take a node to be faulty only if it's marked,** with a conduct or a `-`. A plain number counts as an honest forecast, however wrong it is. So unmarked liars can shift the honest median and the guaranteed range, and make a flooding station CLEAR.
 - **The proofs are about values, and not text.** Reading the command line and the file is only tested, and so is printing the right values in the right words.
 - They assume that honest nodes' messages arrive by the deadline, that nobody can send in another's name, and that memory doesn't run out.
+- A peak and a WARNING rest on the figure, which liars can move anywhere in its guaranteed range. A brief doesn't show that range.
+- A station's last word is its level, however implausible. If only a station's own line is commented out, its hours join the station above.
+- The bulletin's last line counts missed deadlines, and not lies.
+- Only a newline ends a line, and only the characters listed above are refused. A name may hold U+202E, and a comment U+0085 or U+2028, so whatever follows those on the comment's line is skipped.
 
 With fewer than a third faulty, for any number of nodes, any forecasts, and anything that the faulty nodes send or hold back (src/guarantees.stet):
 - Every honest node publishes, and they all publish the same whole number.

@@ -26,7 +26,7 @@ fn from_to(first: Int, last: Int) -> Text {
   if first == last { "{first}" } else { "{first} to {last}" }
 }
 
-// Tries rule 4 at each rank.
+// Tries the rule for being near the honest median at each rank.
 fn plain_guarantee(sorted: [Level], faults: Int) -> Text {
   ranks = List.filled_by(sorted.size, place => place + 1).filter(rank => {
     2 * min(rank, sorted.size + 1 - rank) >= sorted.size - faults
