@@ -85,6 +85,33 @@ test "the error has the first bad line, counting every line" {
   expect parse(text) fails BadLine(bad) and bad == BadLine { number, problem }
 }
 
+test "the earliest line's error wins, and on one line, a stray CR and then a missing newline" {
+  (text, number, problem) = each(
+    ("nodes a b\nstation Dover 300\n0 100 x\n# next\r6 400 400\n12 400 40", 3, Problem.bad_entry),
+    ("nodes a b\r\nstation Dover 300\r\n0 100 100\r\n6 400 x\r", 4, Problem.cut_short),
+    ("nodes a\nstation X 1\n0 1\r\r", 3, Problem.stray_cr),
+    ("nodes a\nstation X 1\n0 1\nnodes\rb\n", 4, Problem.stray_cr),
+    ("nodes a\n#\rx\n", 2, Problem.stray_cr),
+    ("\u{feff}", 1, Problem.cut_short),
+    ("\u{feff}\n", 2, Problem.no_nodes),
+  )
+  expect parse(text) fails BadLine(bad) and bad == BadLine { number, problem }
+}
+
+test "a station has hours if an hour line comes before the next station, even a bad one" {
+  (below, number, problem) = each(
+    ("nodes c d\nstation Deal 300\n0 100 100\n", 2, Problem.no_hours),
+    ("\r", 2, Problem.no_hours),
+    ("station\r", 2, Problem.no_hours),
+    ("station Deal\r300\n", 2, Problem.no_hours),
+    ("station\rDeal 300\n", 3, Problem.stray_cr),
+    ("#\rx\n0 100 100\n", 3, Problem.stray_cr),
+    ("nodes c d\nx", 3, Problem.nodes_again),
+  )
+  expect parse("nodes a b\nstation Dover 300\n{below}") fails BadLine(bad)
+    and bad == BadLine { number, problem }
+}
+
 // Puts a byte that's never in UTF-8 in place of each question mark.
 fn with_bad_bytes(text: Str) -> List<u8> {
   text.bytes.map(byte => if byte == '?' { 0xff } else { byte })
