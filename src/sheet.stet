@@ -40,12 +40,18 @@ pub table Problem  | message: LogLine {
 
 pub data BadLine { number: Int, problem: Problem }
 
-// Words stay as bytes until they're read, so that bad UTF-8 can't hide an earlier bad line.
-type Line { number: Int, first: [u8], rest: List<[u8]> }
+// A line's first word decides its kind. A comment counts as blank.
+type Kind = blank | nodes | station | hour
 
-fn Line.error(self, problem: Problem) -> BadLine { BadLine { number: @number, problem } }
+// The text stays as bytes until it's read, so that bad UTF-8 can't hide an earlier bad line.
+type Line { number: Int, text: [u8], bad_ending: Problem? }
 
-// Fails with the first bad line.
+// The lines that are still to be read. The next one begins at `start`, and has this number.
+type Lines { contents: [u8], start: Size = 0, number: Int = 1 }
+  claim @start <= @contents.size and @number <= @start + 1
+
+// Fails with the first bad line. Each line is judged in full before the next, and its ending comes
+// first, since a bad one explains whatever else is wrong with it.
 pub fn parse(contents: [u8]) -> Sheet {
   claim never panics
 
@@ -53,97 +59,115 @@ pub fn parse(contents: [u8]) -> Sheet {
   claim if succeeds { contents.last() == '\n' }
 
   // So no line can hide in another that only seems to have ended.
-  claim if succeeds {
-    every at, byte in contents {
-      if byte == '\r' { contents.get(at + 1) == '\n' }
+  claim if succeeds { has_no_stray_cr(contents) }
+
+  var lines = Lines { contents }
+  var nodes = List<Name>(), stations = List<Station>(), station_names = Set<Text>()
+  while lines.next() is some(line) {
+    invariant lines.contents == contents and has_no_stray_cr(contents[..lines.start])
+    invariant if lines.start == 0 { nodes.is_empty() } else { contents[lines.start - 1] == '\n' }
+    invariant if nodes.is_empty() { stations.is_empty() }
+    invariant every station in stations { station.has_entries_for(nodes.size) }
+
+    if line.bad_ending is some(problem) { fail line.error(problem) }
+
+    match line.kind() {
+      :blank => {}
+      _ if nodes.is_empty() => nodes = parse_nodes(line)
+      :nodes => fail line.error(:nodes_again)
+      :station => {
+        station = parse_station(line)
+        if not station_names.add(station.name) { fail line.error(:repeated_station) }
+        if not has_hour_before_station(lines) { fail line.error(:no_hours) }
+        stations.push(station)
+      }
+      :hour => {
+        edit station = stations.last() else fail line.error(:no_station)
+        station.hours.push(parse_hour(line, station.hours.last()?.ahead, nodes.size))
+      }
     }
   }
 
-  bad_ending = first_bad_ending(contents) else return parse_lines(contents)
-
-  // An earlier line may be bad too. On the same line, the ending explains whatever else is wrong.
-  _ = parse_lines(contents) catch BadLine(bad) {
-    if bad.number < bad_ending.number { fail bad }
-  }
-
-  fail bad_ending
-}
-
-fn first_bad_ending(contents: [u8]) -> BadLine? {
-  var number = 1
-  for at, byte in contents {
-    if byte == '\n' { number += 1 }
-
-    // A CR that ends the file is more likely a CRLF that was cut short.
-    if byte == '\r' and contents.get(at + 1) is some(next) and next != '\n' {
-      return BadLine { number, problem: :stray_cr }
-    }
-  }
-
-  if contents.is_empty() or contents.last() == '\n' { return none }
-  BadLine { number, problem: :cut_short }
-}
-
-fn parse_lines(contents: [u8]) -> Sheet {
-  (lines, end) = lines_of(contents)
-  heading = lines.first() else fail BadLine { number: end, problem: :no_nodes }
-  nodes = parse_nodes(heading)
-  if lines.size == 1 { fail BadLine { number: end, problem: :no_station } }
-
-  var stations = List<Station>(), names = Set<Text>(), rest = lines[1..]
-  while rest.first() is some(line) {
-    (name, warning_level) = parse_station(line)
-    if not names.add(name) { fail line.error(:repeated_station) }
-
-    below = rest[1..]
-    next = below.find_where(each => each.first == "station") else below.size
-
-    // A stray `nodes` line is bad too, but it's no hour, and the station's line comes before it.
-    if below[..next].all(each => each.first == "nodes") { fail line.error(:no_hours) }
-    stations.push(Station { name, warning_level, hours: parse_hours(below[..next], nodes.size) })
-    rest = below[next..]
-  }
-
+  if nodes.is_empty() { fail BadLine { number: lines.number, problem: :no_nodes } }
+  if stations.is_empty() { fail BadLine { number: lines.number, problem: :no_station } }
   Sheet { nodes, stations }
 }
 
-// Returns the lines that aren't blank or comments, and the number that comes after the last line.
-fn lines_of(contents: [u8]) -> (List<Line>, Int) {
-  var all = (contents.strip_prefix("\u{feff}") else contents).split('\n').list()
-  if all.last() is some(last) and last.is_empty() { _ = all.pop() }
+spec fn has_no_stray_cr(bytes: [u8]) -> Bool {
+  every at, byte in bytes {
+    if byte == '\r' { bytes.get(at + 1) == '\n' }
+  }
+}
 
-  var lines = List<Line>()
-  for index, text in all {
-    words = (text.strip_suffix("\r") else text)
-      .split_where(byte => byte is ' ' | '\t')
-      .filter(word => not word.is_empty())
-    if words.first() is some(first) and not first.starts_with("#") {
-      lines.push(Line { number: index + 1, first, rest: copy words[1..] })
-    }
+fn Lines.next(edit self) -> Line? {
+  if @start == @contents.size { return none }
+
+  (whole, after) = @contents[@start..].cut('\n')
+  has_newline = after is not none
+
+  // A CR that ends the file isn't stray, since it's more likely a CRLF that was cut short.
+  var text = whole.strip_suffix("\r") else whole
+  bad_ending: Problem? = if text.has('\r') {
+    :stray_cr
+  } else if has_newline {
+    none
+  } else {
+    :cut_short
   }
 
-  (lines, all.size + 1)
+  // The file may begin with a byte order mark.
+  if @start == 0 { text = text.strip_prefix("\u{feff}") else text }
+
+  line = Line { number: @number, text, bad_ending }
+  @start += whole.size + if has_newline { 1 } else { 0 }
+  @number += 1
+  line
+}
+
+const separators = ascii_set(" \t")
+
+fn Line.kind(self) -> Kind {
+  first = @text.trim_start_chars(separators).cut_in(separators).0
+  if first.is_empty() or first.starts_with("#") { return :blank }
+  if first == "nodes" { :nodes } else if first == "station" { :station } else { :hour }
+}
+
+fn Line.words(self) -> List<[u8]> {
+  @text.split_in(separators).filter(word => not word.is_empty())
+}
+
+fn Line.error(self, problem: Problem) -> BadLine { BadLine { number: @number, problem } }
+
+// A bad hour line counts, so that the error names that line and not its station's.
+fn has_hour_before_station(take below: Lines) -> Bool {
+  while below.next() is some(line) {
+    kind = line.kind()
+    if kind is :hour | :station { return kind == :hour }
+  }
+
+  false
 }
 
 fn parse_nodes(line: Line) -> List<Name> {
-  if line.first != "nodes" or line.rest.is_empty() { fail line.error(:no_nodes) }
+  words = line.words()
+  if line.kind() != :nodes or words.size < 2 { fail line.error(:no_nodes) }
 
   var names = Set<Name>()
-  for word in line.rest {
+  for word in words[1..] {
     if not names.add(parse_name(word, line)) { fail line.error(:repeated_node) }
   }
 
   names.keys()
 }
 
-// Returns its name and its warning level.
-fn parse_station(line: Line) -> (Name, Level) {
-  if line.first == "nodes" { fail line.error(:nodes_again) }
-  if line.first != "station" or line.rest.size < 2 { fail line.error(:no_station) }
+// The station has no hours yet.
+fn parse_station(line: Line) -> Station {
+  words = line.words()
+  if words.size < 3 { fail line.error(:no_station) }
 
-  last = line.rest.size - 1
-  warning_level = line.rest[last].to_int() else fail line.error(:no_station)
-  (parse_name(line.rest[..last].join(" "), line), warning_level)
+  last = words.size - 1
+  warning_level = words[last].to_int() else fail line.error(:no_station)
+  Station { name: parse_name(words[1..last].join(" "), line), warning_level, hours: [] }
 }
 
 fn parse_name(bytes: [u8], line: Line) -> Name {
@@ -153,25 +177,17 @@ fn parse_name(bytes: [u8], line: Line) -> Name {
   name
 }
 
-fn parse_hours(lines: [Line], node_count: Int) -> List<Hour> {
-  claim if succeeds {
-    every hour in result { hour.entries.size == node_count }
-  }
+fn parse_hour(line: Line, previous_ahead: Int?, node_count: Int) -> Hour {
+  claim if succeeds { result.entries.size == node_count }
 
-  var hours = List<Hour>()
-  for line in lines {
-    if line.first == "nodes" { fail line.error(:nodes_again) }
+  words = line.words()
+  ahead = words.first()?.to_int() else fail line.error(:bad_hour)
+  if ahead < 0 { fail line.error(:bad_hour) }
+  if previous_ahead is some(previous) and ahead <= previous { fail line.error(:hour_not_rising) }
+  if words.size - 1 != node_count { fail line.error(:wrong_count) }
 
-    ahead = line.first.to_int() else fail line.error(:bad_hour)
-    if ahead < 0 { fail line.error(:bad_hour) }
-    if hours.last() is some(last) and ahead <= last.ahead { fail line.error(:hour_not_rising) }
-    if line.rest.size != node_count { fail line.error(:wrong_count) }
-
-    entries = line.rest.map(word => parse_entry(word) else fail line.error(:bad_entry))
-    hours.push(Hour { ahead, entries })
-  }
-
-  hours
+  entries = words[1..].map(word => parse_entry(word) else fail line.error(:bad_entry))
+  Hour { ahead, entries }
 }
 
 fn parse_entry(word: [u8]) -> Forecaster? {
