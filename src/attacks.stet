@@ -1,8 +1,8 @@
 // Tries every kind of fault on one set of honest forecasts.
-import ./faults { Conduct }
+import ./forecaster { Conduct, Forecaster }
 import ./levels { Level }
 import ./network { is_near_median, is_tolerable }
-import ./simulation { Forecaster, Outcome, Scenario, common_figure }
+import ./simulation { Outcome, Scenario, common_figure }
 
 pub type Forecasts = List<Level>
   where it.size >= 3, "needs at least three forecasts, since fewer can't outvote a fault"

@@ -1,10 +1,10 @@
 // Compares the whole bulletin with one that's made by hand, as it used to be: by reading the report
 // of one run for each hour. It uses none of the bulletin's own helpers.
 import ./bulletin { from_sheet }
-import ./faults { Conduct }
+import ./forecaster { Conduct, Forecaster }
 import ./report
 import ./sheet { parse }
-import ./simulation { Forecaster, Scenario }
+import ./simulation { Scenario }
 
 // There are few levels, so that figures tie with each other and with the warning level.
 type Small = Int where -3 <= it <= 3

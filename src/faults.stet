@@ -1,22 +1,12 @@
 // The ways that the simulator has a node misbehave.
 import random
+import ./forecaster { Conduct }
 import ./levels { Level, Range }
 import ./network { Faulty, Packet, Slot, deadline }
 import ./node { Message, Node }
 
 // How far a wild report lies beyond every honest forecast, in centimeters.
 const wild_margin = 500
-
-pub table Conduct | word: Str {
-  honest          | "honest"
-  exaggerate      | "exaggerate"  // reports a wildly high level in every round
-  downplay        | "downplay"    // reports a wildly low one
-  two_faced       | "two-faced"   // tells half of the nodes the high one, and the rest the low one
-  divisive        | "divisive"    // gives a two-faced forecast, and then agrees with each listener
-  erratic         | "erratic"     // passes off some node's level or range as its own, at random
-  late            | "late"        // follows the rules, but about half of its messages are late
-  silent          | "silent"      // sends nothing
-}
 
 // Speaks for all the faulty nodes, so that those with the same conduct collude.
 pub type Adversary { conducts: List<Conduct>, wild: Range, rng: random.Rng }

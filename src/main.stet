@@ -4,11 +4,12 @@ import io
 import ./attacks { Attack, Forecasts }
 import ./bulletin { from_sheet }
 import ./bulletin_report { of_brief, of_bulletin }
+import ./forecaster { Forecaster }
 import ./network { is_tolerable }
 import ./reading { has_few_faults }
 import ./report
 import ./sheet { BadLine, Sheet, parse }
-import ./simulation { Forecaster, Scenario }
+import ./simulation { Scenario }
 import ./timeline { Timeline }
 
 // Simulates forecast nodes that agree on one water level, although some of them lie.

@@ -1,4 +1,4 @@
-import ./simulation { Forecaster }
+import ./forecaster { Forecaster }
 
 fn promise_with(forecasts: [Level], fault_count: Size) -> Promise? {
   faulty = List.filled(fault_count, Forecaster { forecast: 999, conduct: :late })

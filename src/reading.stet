@@ -1,9 +1,10 @@
 // What a bulletin learns from one hour at one station.
+import ./forecaster { Forecaster }
 import ./levels { Level, Range }
 import ./network { is_not_too_high }
 import ./promise { promise_for }
 import ./sheet { Hour }
-import ./simulation { Forecaster, Scenario, common_figure }
+import ./simulation { Scenario, common_figure }
 
 pub data Figure {
   level: Level,

@@ -1,7 +1,6 @@
 // The proofs stop at the values that the report is given. These tests read its text back, and
 // check it against the rules as NOTES.md words them, without any of the program's helpers.
-import ./faults { Conduct }
-import ./simulation { Forecaster }
+import ./forecaster { Conduct, Forecaster }
 
 // There are few of these, so that forecasts tie, and they're spaced so that a figure can miss them.
 type Small = Int where -3 <= it <= 3

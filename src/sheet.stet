@@ -1,6 +1,6 @@
 // The file that a bulletin is made from: each node's forecast, for each station and hour.
+import ./forecaster { Forecaster }
 import ./levels { Level }
-import ./simulation { Forecaster }
 
 // A node's or a station's name. It can't hold a note, which might end in a number. And it's printed
 // as it is, so it can't hold a control character, which a terminal might obey.

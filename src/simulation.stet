@@ -1,31 +1,11 @@
 // Runs one scenario, and judges what the honest nodes published.
-import ./faults { Adversary, Conduct }
+import ./faults { Adversary }
+import ./forecaster { Forecaster }
 import ./guarantees { all_publish_one_figure, figure_is_near_median }
 import ./levels { Level, Range }
 import ./network { Faulty, Member, Network, fault_count, is_near_median, is_tolerable }
 import ./node { Node }
 import ./schedule { Round, round_count, tolerated_faults }
-
-pub data Forecaster { forecast: Level, conduct: Conduct = :honest }
-
-pub fn Forecaster.is_honest(self) -> Bool { @conduct == :honest }
-
-pub Forecaster is Shown {
-  fn text(self) -> Text {
-    if @is_honest() { "{@forecast}" } else { "{@forecast}:{@conduct.word}" }
-  }
-}
-
-pub Forecaster is FromText {
-  misfit = "must be whole centimeters, as in 210, or have a known conduct too, as in 210:late"
-
-  fn read(text: Str) -> Forecaster? {
-    (digits, suffix) = text.cut(':')
-    forecast = try digits.to_int()
-    word = suffix else return Forecaster { forecast }
-    Forecaster { forecast, conduct: try Conduct.all.first_where(conduct => conduct.word == word) }
-  }
-}
 
 pub data Scenario { forecasters: List<Forecaster>, seed: Int = 1 }
   where forecasters.any(forecaster => forecaster.is_honest())

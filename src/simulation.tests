@@ -1,3 +1,5 @@
+import ./forecaster { Conduct }
+
 fn outcome_of(scenario: Scenario) -> Outcome {
   scenario.outcome(scenario.run((_, _) => {}))
 }
@@ -76,8 +78,4 @@ test "with a third or more faulty, each guarantee can break" {
   expect outcome_of(attacked([200, 220], [:two_faced])) == :withheld
   expect outcome_of(attacked([200, 220], [:silent])) == :withheld
   expect outcome_of(attacked([200], [:exaggerate, :exaggerate, :exaggerate])) == :misled(700)
-}
-
-test "a forecaster reads back from its text" (forecaster: Forecaster) {
-  expect Forecaster.read("{forecaster}") == forecaster
 }
