@@ -2,7 +2,8 @@
 import ./forecaster { Conduct, Forecaster }
 import ./levels { Level }
 import ./network { is_near_median, is_tolerable }
-import ./simulation { Outcome, Scenario, common_figure }
+import ./outcome { Outcome, outcome_for }
+import ./simulation { Scenario, common_figure }
 
 pub type Forecasts = List<Level>
   where it.size >= 3, "needs at least three forecasts, since fewer can't outvote a fault"
@@ -77,7 +78,7 @@ pub fn try_all(forecasts: Forecasts, seed: Int) -> List<Attack> {
       }
 
       scenario = Scenario { forecasters: with_faults(forecasts, conduct, seats), seed }
-      outcome = scenario.outcome(scenario.run((_, _) => {}))
+      outcome = outcome_for(scenario, scenario.run((_, _) => {}))
       attacks.push(Attack { conduct, seats, scenario, outcome })
     }
   }

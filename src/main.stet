@@ -6,6 +6,7 @@ import ./bulletin { from_sheet }
 import ./bulletin_report { of_brief, of_bulletin }
 import ./forecaster { Forecaster }
 import ./network { is_tolerable }
+import ./outcome { are_agreed_in_range, outcome_for }
 import ./reading { has_few_faults }
 import ./report
 import ./sheet { BadLine, Sheet, parse }
@@ -58,7 +59,7 @@ fn run(scenario: Scenario, shows_rounds: Bool) -> Answer uses nothing {
   claim never panics
   claim if is_tolerable(scenario.members()) { result.is_success }
   claim any Scenario.run(played, _) returned nodes {
-    played == scenario and result.is_success == scenario.are_agreed_in_range(nodes)
+    played == scenario and result.is_success == are_agreed_in_range(scenario, nodes)
   }
 
   claim before report.of_run(shown, shown_nodes) {
@@ -72,7 +73,7 @@ fn run(scenario: Scenario, shows_rounds: Bool) -> Answer uses nothing {
   rounds = if shows_rounds { "{timeline.text()}\n" } else { "" }
   Answer {
     text: rounds + report.of_run(scenario, nodes),
-    is_success: scenario.outcome(nodes) is :agreed(_),
+    is_success: outcome_for(scenario, nodes) is :agreed(_),
   }
 }
 

@@ -1,7 +1,7 @@
 // These tests run the real main on a simulated machine.
 import server/scenarios { CommandResult, run_command, start_command, write_file }
 import ./forecaster { Conduct }
-import ./simulation { Outcome }
+import ./outcome { Outcome }
 
 fn with_tool(scene: fn()) { scenarios.run(main, autostart: false, scene) }
 

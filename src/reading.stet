@@ -2,6 +2,7 @@
 import ./forecaster { Forecaster }
 import ./levels { Level, Range }
 import ./network { is_not_too_high }
+import ./outcome { outcome_for }
 import ./promise { promise_for }
 import ./sheet { Hour }
 import ./simulation { Scenario, common_figure }
@@ -83,7 +84,7 @@ fn figure_for(entries: [Forecaster], seed: Int) -> Figure? {
   }
 
   nodes = scenario.run((_, _) => {})
-  :agreed(level) = scenario.outcome(nodes) else panic("fewer than a third are faulty")
+  :agreed(level) = outcome_for(scenario, nodes) else panic("fewer than a third are faulty")
   missed_deadline = List.filled_by(entries.size, id => nodes.any(node => node.missed_deadline[id]))
   Figure { level, guaranteed: promise.levels, missed_deadline }
 }

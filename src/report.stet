@@ -3,16 +3,17 @@ import unicode
 import ./attacks { Attack }
 import ./levels { Level, median }
 import ./node { Node }
+import ./outcome { Outcome, outcome_for }
 import ./promise { promise_for }
 import ./rank { rank_among, span }
 import ./schedule { round_count, tolerated_faults }
-import ./simulation { Outcome, Scenario }
+import ./simulation { Scenario }
 
 pub fn of_run(scenario: Scenario, honest_nodes: [Node]) -> Text {
   sections = [
     heading(scenario),
     node_table(scenario, honest_nodes),
-    verdict(scenario, scenario.outcome(honest_nodes)) + honest_summary(scenario),
+    verdict(scenario, outcome_for(scenario, honest_nodes)) + honest_summary(scenario),
   ]
   sections.join("\n")
 }

@@ -1,4 +1,4 @@
-// Runs one scenario, and judges what the honest nodes published.
+// Runs one scenario: a group of forecasters, and a seed for the faulty ones.
 import ./faults { Adversary }
 import ./forecaster { Forecaster }
 import ./guarantees { all_publish_one_figure, figure_is_near_median }
@@ -32,12 +32,6 @@ pub spec fn common_figure(nodes: [Node]) -> Level? {
 
 pub spec fn Scenario.are_agreed_near_median(self, nodes: [Node]) -> Bool {
   common_figure(nodes) is some(figure) and is_near_median(@members(), figure)
-}
-
-pub spec fn Scenario.are_agreed_in_range(self, nodes: [Node]) -> Bool {
-  common_figure(nodes) is some(figure)
-    and any each in @forecasters { each.conduct == :honest and each.forecast <= figure }
-    and any each in @forecasters { each.conduct == :honest and each.forecast >= figure }
 }
 
 pub spec fn Scenario.blames_only_faults(self, node: Node) -> Bool {
@@ -151,46 +145,4 @@ proof fn honest_nodes_agree(scenario: Scenario, group: Network, nodes: [Node]) {
 
 fn Scenario.honest_among(self, nodes: [Node]) -> List<Node> {
   nodes.filter(node => @forecasters[node.id].is_honest())
-}
-
-// All but the first of these take a third or more of the nodes to be faulty.
-pub type Outcome =
-  | agreed(Level)
-  | misled(Level)  // they agree on a figure that's outside the honest forecasts' range
-  | split          // they published different figures
-  | withheld       // some gave up, and the others don't differ
-
-spec fn are_all(figures: [Level?], figure: Level) -> Bool {
-  figures.size > 0 and every each in figures { each == figure }
-}
-
-spec fn any_differ(figures: [Level?]) -> Bool {
-  any a in figures {
-    any b in figures { a is not none and b is not none and a != b }
-  }
-}
-
-pub fn judge(figures: [Level?], honest_range: Range) -> Outcome {
-  claim match result {
-    :agreed(figure) => are_all(figures, figure) and honest_range.has(figure)
-    :misled(figure) => are_all(figures, figure) and not honest_range.has(figure)
-    :split => any_differ(figures)
-    :withheld => not any_differ(figures) and (figures.is_empty() or figures.has(none))
-  }
-
-  published = figures.filter_map(figure => figure)
-  figure = published.first() else return :withheld
-  if published.any(other => other != figure) { return :split }
-  if published.size < figures.size { return :withheld }
-  if honest_range.has(figure) { :agreed(figure) } else { :misled(figure) }
-}
-
-pub fn Scenario.outcome(self, honest_nodes: [Node]) -> Outcome {
-  claim (result is :agreed(_)) == @are_agreed_in_range(honest_nodes)
-  claim if result is :agreed(figure) { common_figure(honest_nodes) == figure }
-  claim if is_tolerable(@members()) and @are_agreed_near_median(honest_nodes) {
-    result is :agreed(figure) and is_near_median(@members(), figure)
-  }
-
-  judge(honest_nodes.map(node => node.figure()), @honest_range())
 }

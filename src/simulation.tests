@@ -1,25 +1,14 @@
 import ./forecaster { Conduct }
+import ./outcome { Outcome, outcome_for }
 
 fn outcome_of(scenario: Scenario) -> Outcome {
-  scenario.outcome(scenario.run((_, _) => {}))
+  outcome_for(scenario, scenario.run((_, _) => {}))
 }
 
 // The faulty nodes come first, so that they are the first to lead.
 fn attacked(forecasts: [Level], conducts: [Conduct], seed: Int = 1) -> Scenario {
   faulty = conducts.map(conduct => Forecaster { forecast: 999, conduct })
   Scenario { forecasters: faulty + forecasts.map(forecast => Forecaster { forecast }), seed }
-}
-
-test "each way to end is told apart" {
-  range = Range { low: 200, high: 210 }
-  expect judge([200, 200], range) == :agreed(200)
-  expect judge([210, 210], range) == :agreed(210)
-  expect judge([211, 211], range) == :misled(211)
-  expect judge([199, 199], range) == :misled(199)
-  expect judge([200, 201], range) == :split
-  expect judge([200, none, 201], range) == :split
-  expect judge([200, none], range) == :withheld
-  expect judge([none, none], range) == :withheld
 }
 
 test "any two faults among seven nodes move the figure by one place at most" {
@@ -50,7 +39,7 @@ test "the last leader settles it when all the others are faulty" {
   })
 
   expect last_leader_of_a_split == 2
-  expect scenario.outcome(nodes) is :agreed(_)
+  expect outcome_for(scenario, nodes) is :agreed(_)
 }
 
 type Cast = List<Forecaster> where it.size <= 9
