@@ -78,7 +78,7 @@ pub fn try_all(forecasts: Forecasts, seed: Int) -> List<Attack> {
       }
 
       scenario = Scenario { forecasters: with_faults(forecasts, conduct, seats), seed }
-      outcome = outcome_for(scenario, scenario.run((_, _) => {}))
+      outcome = outcome_for(scenario, scenario.run())
       attacks.push(Attack { conduct, seats, scenario, outcome })
     }
   }

@@ -62,7 +62,7 @@ fn plain_section(
     }
 
     scenario = Scenario { forecasters, seed }
-    run = report.of_run(scenario, scenario.run((_, _) => {}))
+    run = report.of_run(scenario, scenario.run())
     figure = levels_on("Figure", run)[0]
     ends = levels_on("Guaranteed", run)
     top = ends[ends.size - 1]

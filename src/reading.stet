@@ -83,7 +83,7 @@ fn figure_for(entries: [Forecaster], seed: Int) -> Figure? {
     honest_median_is_not_too_high(scenario, level)
   }
 
-  nodes = scenario.run((_, _) => {})
+  nodes = scenario.run()
   :agreed(level) = outcome_for(scenario, nodes) else panic("fewer than a third are faulty")
   missed_deadline = List.filled_by(entries.size, id => nodes.any(node => node.missed_deadline[id]))
   Figure { level, guaranteed: promise.levels, missed_deadline }

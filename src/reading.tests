@@ -27,7 +27,7 @@ test "a late node is blamed even if only some of the honest nodes saw it late" {
     + [2, 3, 4].map(forecast => Forecaster { forecast })
   var witness_counts = Set<Int>()
   for seed in 1..=2000 {
-    nodes = Scenario { forecasters, seed }.run((_, _) => {})
+    nodes = Scenario { forecasters, seed }.run()
     witnesses = nodes.count(node => node.missed_deadline[0])
     witness_counts.add(witnesses)
     expect figure_for(forecasters, seed) is some(figure)

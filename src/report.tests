@@ -48,7 +48,7 @@ test "the summary says what the rules promise, and the figure keeps to it" (
   seed: Int,
 ) {
   scenario = scenario_of(forecasts, faults, seed)
-  nodes = scenario.run((_, _) => {})
+  nodes = scenario.run()
   report = of_run(scenario, nodes)
 
   honest = scenario.forecasters.filter(each => each.conduct == :honest)
@@ -84,7 +84,7 @@ test "the Guaranteed line holds below the datum, and at the ends of Int" {
   )
   liar = Forecaster { forecast: 0, conduct: :two_faced }
   scenario = Scenario { forecasters: [liar] + forecasts.map(forecast => Forecaster { forecast }) }
-  expect value_of("Guaranteed", of_run(scenario, scenario.run((_, _) => {}))) == expected
+  expect value_of("Guaranteed", of_run(scenario, scenario.run())) == expected
 }
 
 test "each node's row has its own figure, and who saw it miss a deadline" (
@@ -93,7 +93,7 @@ test "each node's row has its own figure, and who saw it miss a deadline" (
   seed: Int,
 ) {
   scenario = scenario_of(forecasts, faults, seed)
-  nodes = scenario.run((_, _) => {})
+  nodes = scenario.run()
   rows = node_table(scenario, nodes).lines()
   expect rows.size == 1 + scenario.forecasters.size
 

@@ -84,7 +84,7 @@ pub fn Scenario.is_tolerable(self) -> Bool {
 }
 
 // Returns the honest nodes as they are after the last round, and shows them to `watch` after each.
-pub fn Scenario.run(self, watch: fn(Round, [Node])) -> List<Node> {
+pub fn Scenario.run(self, watch: fn(Round, [Node]) = ignore_round) -> List<Node> {
   claim never panics
   claim terminates
 
@@ -129,6 +129,9 @@ pub fn Scenario.run(self, watch: fn(Round, [Node])) -> List<Node> {
   proof honest_nodes_agree(self, group, honest_nodes)
   honest_nodes
 }
+
+// Only `run --rounds` needs to watch a run.
+pub fn ignore_round(_round: Round, _honest_nodes: [Node]) {}
 
 proof fn honest_nodes_agree(scenario: Scenario, group: Network, nodes: [Node]) {
   require group.is_finished(), scenario.are_honest_nodes(nodes, group)

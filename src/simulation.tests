@@ -1,9 +1,7 @@
 import ./forecaster { Conduct }
 import ./outcome { Outcome, outcome_for }
 
-fn outcome_of(scenario: Scenario) -> Outcome {
-  outcome_for(scenario, scenario.run((_, _) => {}))
-}
+fn outcome_of(scenario: Scenario) -> Outcome { outcome_for(scenario, scenario.run()) }
 
 // The faulty nodes come first, so that they are the first to lead.
 fn attacked(forecasts: [Level], conducts: [Conduct], seed: Int = 1) -> Scenario {
