@@ -1,17 +1,9 @@
 // A brief bulletin's values: which stations get a line and in what order, and how many are clear.
 import ./bulletin { Bulletin, Outlook, Status }
-import ./reading { honest_median_reaches }
 
 pub data Brief {
   listed: List<Size>,  // These are places in the bulletin's outlooks.
   clear_count: Int,
-}
-
-// Every hour has a figure, and an honest median that's below the warning level.
-spec fn is_safe(outlook: Outlook) -> Bool {
-  every each in outlook.readings {
-    each.figure is not none and not honest_median_reaches(each.hour.entries, outlook.warning_level)
-  }
 }
 
 spec fn is_more_urgent(status: Status, other: Status) -> Bool {
@@ -34,7 +26,7 @@ pub fn brief_for(bulletin: Bulletin) -> Brief {
   spec outlooks = bulletin.outlooks
 
   // No flood or gap is hidden in the count, which covers just the stations that have no line.
-  claim every place, outlook in outlooks { result.listed.has(place) or is_safe(outlook) }
+  claim every place, outlook in outlooks { result.listed.has(place) or outlook.is_safe() }
   claim result.listed.size + result.clear_count == outlooks.size
 
   claim every place in result.listed { place < outlooks.size }

@@ -1,6 +1,6 @@
 // A bulletin's values: each hour's figure, each station's status and peak, and what to repair.
 import ./levels { Level }
-import ./reading { Reading, honest_median_reaches, reading_for }
+import ./reading { Reading, reading_for }
 import ./sheet { Name, Sheet, Station }
 
 pub data Bulletin { nodes: List<Name>, outlooks: List<Outlook> }
@@ -50,24 +50,39 @@ pub fn Outlook.is_complete(self) -> Bool { @readings.all(each => each.figure is 
 
 pub fn Bulletin.is_complete(self) -> Bool { @outlooks.all(each => each.is_complete()) }
 
-spec fn is_warned(reading: Reading, warning_level: Level) -> Bool {
-  reading.figure is some(figure) and figure.level >= warning_level
+pub spec fn Outlook.is_safe(self) -> Bool {
+  every each in @readings { each.is_safe(@warning_level) }
 }
 
-spec fn is_watched(reading: Reading, warning_level: Level) -> Bool {
-  reading.figure is some(figure) and figure.guaranteed.high >= warning_level
+// Each of these four is a deliberate twin of the Reading method that it's named for. The code below
+// calls the method, and its claims use the twin, so a slip in either one fails a proof. Don't merge
+// a pair, or have one call the other.
+spec fn spec_reaches(reading: Reading, level: Level) -> Bool {
+  reading.figure is some(figure) and figure.level >= level
+}
+
+spec fn spec_may_reach(reading: Reading, level: Level) -> Bool {
+  reading.figure is some(figure) and figure.guaranteed.high >= level
+}
+
+spec fn spec_is_in_doubt(reading: Reading, level: Level) -> Bool {
+  reading.figure is none or spec_may_reach(reading, level)
+}
+
+spec fn spec_blames(reading: Reading, id: Size) -> Bool {
+  if reading.figure is some(figure) {
+    figure.missed_deadline.get(id) == true
+  } else {
+    reading.hour.entries.get(id) is some(entry) and entry.conduct is :silent | :late
+  }
 }
 
 pub fn Outlook.status(self) -> Status {
   // Whatever the faulty nodes sent, they can't make a flood or a gap look clear.
-  claim if result == :clear {
-    every each in @readings {
-      each.figure is not none and not honest_median_reaches(each.hour.entries, @warning_level)
-    }
-  }
+  claim if result == :clear { @is_safe() }
 
-  spec warned = @readings.find_where(each => is_warned(each, @warning_level))
-  spec watched = @readings.find_where(each => is_watched(each, @warning_level))
+  spec warned = @readings.find_where(each => spec_reaches(each, @warning_level))
+  spec watched = @readings.find_where(each => spec_may_reach(each, @warning_level))
   claim match result {
     :warning(ahead) => warned is some(at) and @readings[at].hour.ahead == ahead
     :watch(ahead) => warned is none and watched is some(at) and @readings[at].hour.ahead == ahead
@@ -86,30 +101,28 @@ pub fn Outlook.status(self) -> Status {
   }
 }
 
-spec fn is_doubted(reading: Reading, warning_level: Level) -> Bool {
-  reading.figure is none or is_watched(reading, warning_level)
-}
-
 // Returns the earliest hour in doubt, if that's before the one that a warning or a watch names.
 pub fn Outlook.possible_start(self) -> Int? {
+  spec named = if @status() is :warning(ahead) | :watch(ahead) { some(ahead) } else { none }
+
   // Whatever the faulty nodes sent, no flood or gap comes before both of the hours that are named.
-  claim if @status() is :warning(start) | :watch(start) {
+  claim if named is some(start) {
     every each in @readings {
-      if each.hour.ahead < (result else start) {
-        each.figure is not none and not honest_median_reaches(each.hour.entries, @warning_level)
-      }
+      if each.hour.ahead < (result else start) { each.is_safe(@warning_level) }
     }
   }
 
+  // The result is an hour in doubt, and comes before the status's hour.
   claim if result is some(ahead) {
-    @status() is :warning(start) | :watch(start) and ahead < start and any each in @readings {
-      each.hour.ahead == ahead and is_doubted(each, @warning_level)
+    named is some(start) and ahead < start and any each in @readings {
+      each.hour.ahead == ahead and spec_is_in_doubt(each, @warning_level)
     }
   }
 
-  claim if @status() is :warning(start) | :watch(start) {
+  // No hour in doubt is earlier still.
+  claim if named is some(start) {
     every each in @readings {
-      if is_doubted(each, @warning_level) { (result else start) <= each.hour.ahead }
+      if spec_is_in_doubt(each, @warning_level) { (result else start) <= each.hour.ahead }
     }
   }
 
@@ -144,19 +157,11 @@ pub fn Outlook.peak(self) -> Peak? {
   peak
 }
 
-spec fn is_missed(reading: Reading, id: Size) -> Bool {
-  if reading.figure is some(figure) {
-    figure.missed_deadline.get(id) == true
-  } else {
-    reading.hour.entries.get(id) is some(entry) and entry.conduct is :silent | :late
-  }
-}
-
 // Counts the hours, at all stations, for which this node is blamed.
 pub fn Bulletin.missed_hours(self, id: Size) -> Int {
   require id < @nodes.size
   spec all = @outlooks.flat_map(outlook => outlook.readings)
-  claim result == all.count(each => is_missed(each, id))
+  claim result == all.count(each => spec_blames(each, id))
   claim result <= all.count(each => each.hour.entries.get(id)?.conduct != :honest)
 
   // Only the hours ahead are gathered, since copying whole readings for each node is slow.

@@ -25,9 +25,14 @@ pub spec fn has_few_faults(entries: [Forecaster]) -> Bool {
 
 // At least half of the honest forecasts are at or above the level. That's so whenever their median
 // is, whichever of two middle forecasts is taken for it.
-pub spec fn honest_median_reaches(entries: [Forecaster], level: Level) -> Bool {
+spec fn honest_median_reaches(entries: [Forecaster], level: Level) -> Bool {
   2 * entries.count(entry => entry.conduct == :honest and entry.forecast >= level)
     >= entries.count(entry => entry.conduct == :honest)
+}
+
+// The hour has a figure, and an honest median below the level, so it's neither a gap nor a flood.
+pub spec fn Reading.is_safe(self, level: Level) -> Bool {
+  @figure is not none and not honest_median_reaches(@hour.entries, level)
 }
 
 // The figure is within the honest forecasts' range and its own guaranteed range, whose top is at or
@@ -95,6 +100,8 @@ proof fn honest_median_is_not_too_high(scenario: Scenario, level: Level) {
   }
 }
 
+// This and the three below each have a deliberate twin in bulletin.stet, such as `spec_reaches`,
+// which the claims there check them against. A change of rule has to be made in both.
 pub fn Reading.reaches(self, level: Level) -> Bool {
   @figure is some(figure) and figure.level >= level
 }
