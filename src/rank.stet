@@ -62,16 +62,3 @@ pub proof fn sorted_counts(sorted: [Level], place: Int, level: Level) {
     prove sorted[..place + 1].count(each => each >= level) == 0
   }
 }
-
-pub fn Rank.describe(self, honest_count: Int) -> Text {
-  match self {
-    :at(first, last) => "{span(first, last)} of {honest_count}"
-    :after(0) => "below all {honest_count}"
-    :after(below) if below == honest_count => "above all {honest_count}"
-    :after(below) => "between {below} and {below + 1} of {honest_count}"
-  }
-}
-
-pub fn span(first: Int, last: Int) -> Text {
-  if first == last { "{first}" } else { "{first} to {last}" }
-}

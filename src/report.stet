@@ -1,11 +1,12 @@
-// The text that the command prints. People number the nodes from 1.
+// The reports that `run` and `attack` print, apart from the table of rounds in timeline.stet.
+// People number the nodes from 1.
 import unicode
 import ./attacks { Attack }
 import ./levels { Level, median }
 import ./node { Node }
 import ./outcome { Outcome, outcome_for }
 import ./promise { promise_for }
-import ./rank { rank_among, span }
+import ./rank { Rank, rank_among }
 import ./schedule { round_count, tolerated_faults }
 import ./simulation { Scenario }
 
@@ -90,7 +91,16 @@ fn verdict(scenario: Scenario, outcome: Outcome) -> Text {
 
 fn rank_of(figure: Level, scenario: Scenario) -> Text {
   forecasts = scenario.honest_forecasts()
-  rank_among(forecasts, figure).describe(forecasts.size)
+  rank_words(rank_among(forecasts, figure), forecasts.size)
+}
+
+fn rank_words(rank: Rank, honest_count: Int) -> Text {
+  match rank {
+    :at(first, last) => "{span(first, last)} of {honest_count}"
+    :after(0) => "below all {honest_count}"
+    :after(below) if below == honest_count => "above all {honest_count}"
+    :after(below) => "between {below} and {below + 1} of {honest_count}"
+  }
 }
 
 fn honest_summary(scenario: Scenario) -> Text {
@@ -105,6 +115,10 @@ fn honest_summary(scenario: Scenario) -> Text {
   }
 
   summary
+}
+
+fn span(first: Int, last: Int) -> Text {
+  if first == last { "{first}" } else { "{first} to {last}" }
 }
 
 fn field(label: Str, value: Str) -> Text { "{"{label}:".pad_end(18)}{value}\n" }

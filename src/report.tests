@@ -1,5 +1,5 @@
 // The proofs stop at the values that the report is given. These tests read its text back, and
-// check it against the rules as NOTES.md words them, without any of the program's helpers.
+// check it against the rules as NOTES.md words them, with a model that shares none of its code.
 import ./forecaster { Conduct, Forecaster }
 
 // There are few of these, so that forecasts tie, and they're spaced so that a figure can miss them.
@@ -85,6 +85,12 @@ test "the Guaranteed line holds below the datum, and at the ends of Int" {
   liar = Forecaster { forecast: 0, conduct: :two_faced }
   scenario = Scenario { forecasters: [liar] + forecasts.map(forecast => Forecaster { forecast }) }
   expect value_of("Guaranteed", of_run(scenario, scenario.run())) == expected
+}
+
+test "a rank shows ties, gaps and figures that are out of range" {
+  forecasts = [30, 10, 20, 20, 40]
+  expect [5, 10, 15, 20, 40, 45].map(figure => rank_words(rank_among(forecasts, figure), 5))
+    == ["below all 5", "1 of 5", "between 1 and 2 of 5", "2 to 3 of 5", "5 of 5", "above all 5"]
 }
 
 test "each node's row has its own figure, and who saw it miss a deadline" (
