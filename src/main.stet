@@ -19,7 +19,7 @@ import ./timeline { Timeline }
 type Command =
   | run(nodes: Forecasters, RunOptions)  // run these nodes, which lead in this order
   // add faulty nodes of each kind to these honest ones
-  | attack(forecasts: Forecasts, SeedOptions)
+  | attack(forecasts: Forecasts, AttackOptions)
   // publish figures, peaks and warnings for a file's stations (see --brief)
   | bulletin(file: cli.File, BulletinOptions)
 
@@ -31,7 +31,7 @@ data RunOptions {
   rounds: Bool,   // show what each honest node made of each round
 }
 
-data SeedOptions {
+data AttackOptions {
   seed: Int = 1,  // decides what late and erratic nodes do
 }
 
@@ -41,8 +41,8 @@ data BulletinOptions {
 }
 
 Command is cli.Cli
-SeedOptions is cli.Cli
 RunOptions is cli.Cli
+AttackOptions is cli.Cli
 BulletinOptions is cli.Cli
 
 // What to print, and whether the honest nodes agreed on a figure within their forecasts' range.
@@ -80,7 +80,6 @@ fn run(scenario: Scenario, shows_rounds: Bool) -> Answer uses nothing {
 fn attack(forecasts: Forecasts, seed: Int) -> Answer uses nothing {
   claim never panics
   claim result.is_success
-  claim attacks.try_all(forecasts, seed) called
   claim before answer_for_attacks(tried) {
     any attacks.try_all(given, given_seed) returned all {
       given == forecasts and given_seed == seed and tried == all

@@ -1,4 +1,6 @@
-// What the "Guaranteed" line promises, which is proved to be just what the network guarantees.
+// The guaranteed range of a run's figure, which is proved to be just what the network guarantees.
+// A report's "Guaranteed" line and a bulletin's brackets show it. A WATCH and a "possibly from"
+// rest on its top, which is never below the honest median.
 import ./levels { Level, Range }
 import ./network { is_near_median, is_not_too_high, is_tolerable }
 import ./rank { promised_ranks, sorted_counts }

@@ -78,6 +78,7 @@ fn figure_for(entries: [Forecaster], seed: Int) -> Figure? {
   claim if result is some(figure) { figure.is_sound_for(entries) }
   claim if result is some(figure) { figure.was_played(entries, seed) }
 
+  // A Scenario needs an honest node. Any other hour with too many faults ends at `promise_for`.
   if not entries.any(entry => entry.is_honest()) { return none }
 
   scenario = Scenario { forecasters: entries, seed }
