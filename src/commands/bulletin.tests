@@ -1,6 +1,6 @@
 // What `bulletin` prints for a good file.
 import server/scenarios { CommandResult }
-import ./tool { bulletin_from, with_tool }
+import ./tool { bulletin_from, evening_issue, with_tool }
 
 test "a bulletin has each hour's figure, the warning, the peak and what to repair" with scenarios {
   contents = """
@@ -183,10 +183,11 @@ test "every hour of a bulletin is run with the same seed" with scenarios {
   })
 }
 
-test "a bulletin's file may have tabs, CRLF, comments and levels below the datum" with scenarios {
-  contents = "# evening issue\r\n\r\nnodes\tsolo\r\nstation  Pier   7\t-20\r\n  # below the datum\r\n0 -35\r\n1\t-21\r\n120 -21\n"
+test "a file may be untidy, with a control character in a comment and a name that isn't ASCII"
+    with scenarios {
+  (last_ending, title, name) = each(("\n", "issue", "Pier"), ("\r\n", "\u{1b}[1missue", "Øre"))
   expected = """
-    Pier 7 (-20 cm): CLEAR
+    {name} 7 (-20 cm): CLEAR
       +0h -35 cm (-35 to -35)
       +1h -21 cm (-21 to -21)
       +120h -21 cm (-21 to -21)
@@ -196,23 +197,7 @@ test "a bulletin's file may have tabs, CRLF, comments and levels below the datum
 
     """
   with_tool(() => {
-    expect bulletin_from(contents) == CommandResult { stdout: expected }
-  })
-}
-
-test "a comment may still have a control character, and a name needn't be ASCII" with scenarios {
-  contents = "# evening \u{1b}[1missue\r\n\r\nnodes\tsolo\r\nstation  Øre   7\t-20\r\n  # below the datum\r\n0 -35\r\n1\t-21\r\n120 -21\r\n"
-  expected = """
-    Øre 7 (-20 cm): CLEAR
-      +0h -35 cm (-35 to -35)
-      +1h -21 cm (-21 to -21)
-      +120h -21 cm (-21 to -21)
-      peak -21 cm at +1h
-
-    Missed deadlines: none
-
-    """
-  with_tool(() => {
-    expect bulletin_from(contents) == CommandResult { stdout: expected }
+    expect bulletin_from(evening_issue(last_ending, title, name))
+      == CommandResult { stdout: expected }
   })
 }

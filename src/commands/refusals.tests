@@ -1,6 +1,6 @@
 // The files that `bulletin` refuses, and how it says so.
 import server/scenarios { CommandResult, run_command }
-import ./tool { bulletin_from, with_tool }
+import ./tool { bulletin_from, evening_issue, with_tool }
 
 fn refusal(error: Str) -> CommandResult {
   CommandResult { exit_code: 2, stderr: "surge: surge.txt: {error}\n" }
@@ -29,20 +29,14 @@ test "a malformed file gets no bulletin, and its first bad line is named" with s
       "line 4: the station has no hours",
     ),
   )
-  with_tool(() => {
-    expect bulletin_from(contents)
-      == CommandResult { exit_code: 2, stderr: "surge: surge.txt: {error}\n" }
-  })
+  with_tool(() => { expect bulletin_from(contents) == refusal(error) })
 }
 
 test "a file that's cut short in its last line is refused, whatever that holds" with scenarios {
   (contents, number) = each(
     ("nodes a b c d\nstation Dover 300\n0 250 260 310 32", 3),
     ("nodes a b c d\nstation Dover 300\n0 250 260 310 320\n# more to co", 4),
-    (
-      "# evening issue\r\n\r\nnodes\tsolo\r\nstation  Pier   7\t-20\r\n  # below the datum\r\n0 -35\r\n1\t-21\r\n120 -21",
-      8,
-    ),
+    (evening_issue(last_ending: "")[..], 8),
   )
   with_tool(() => {
     expect bulletin_from(contents, each("", "--brief"))
@@ -86,10 +80,8 @@ test "a control character in a name never reaches the terminal" with scenarios {
 
 test "a brief has the full bulletin's errors" with scenarios {
   with_tool(() => {
-    expect bulletin_from("nodes a b\n# no stations yet\n", "--brief") == CommandResult {
-      exit_code: 2,
-      stderr: "surge: surge.txt: line 3: expected `station`, a name and a warning level in whole centimeters\n",
-    }
+    expect bulletin_from("nodes a b\n# no stations yet\n", "--brief")
+      == refusal("line 3: expected `station`, a name and a warning level in whole centimeters")
 
     for rest in ["surge.txt", "missing.txt", "", "--seed 1.5 surge.txt"] {
       expect run_command("bulletin --brief {rest}") == run_command("bulletin {rest}")

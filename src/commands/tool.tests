@@ -15,3 +15,9 @@ pub fn bulletin_from(contents: Str, options: Str = "") -> CommandResult {
   write_file("surge.txt", contents)
   run_command("bulletin {options} surge.txt")
 }
+
+// An untidy file of eight lines, with tabs, CRLF, comments and levels below the datum.
+pub fn evening_issue(last_ending: Str, title: Str = "issue", name: Str = "Pier") -> Text {
+  "# evening {title}\r\n\r\nnodes\tsolo\r\nstation  {name}   7\t-20\r\n"
+    + "  # below the datum\r\n0 -35\r\n1\t-21\r\n120 -21{last_ending}"
+}
