@@ -32,3 +32,33 @@ test "an attack shows the figure's rank under each kind of fault" with scenarios
     expect run_command("attack 180 195").exit_code == 2
   })
 }
+
+test "no attack moves a figure that all of the honest nodes begin with" with scenarios {
+  expected = """
+    4 nodes, 1 faulty (1 tolerated), 11 rounds
+
+    conduct     seated  figure  rank
+    exaggerate  first      200  1 to 3 of 3
+    exaggerate  last       200  1 to 3 of 3
+    downplay    first      200  1 to 3 of 3
+    downplay    last       200  1 to 3 of 3
+    two-faced   first      200  1 to 3 of 3
+    two-faced   last       200  1 to 3 of 3
+    divisive    first      200  1 to 3 of 3
+    divisive    last       200  1 to 3 of 3
+    erratic     first      200  1 to 3 of 3
+    erratic     last       200  1 to 3 of 3
+    late        first      200  1 to 3 of 3
+    late        last       200  1 to 3 of 3
+    silent      first      200  1 to 3 of 3
+    silent      last       200  1 to 3 of 3
+
+    Honest forecasts: 200 200 200
+    Honest median:    200 cm
+    Guaranteed:       200 cm (rank 1 to 3)
+
+    """
+  with_tool(() => {
+    expect run_command("attack --seed 5 200 200 200") == CommandResult { stdout: expected }
+  })
+}

@@ -201,3 +201,21 @@ test "a file may be untidy, with a control character in a comment and a name tha
       == CommandResult { stdout: expected }
   })
 }
+
+test "a file may have a byte order mark, keywords in a name, and signs and leading zeros"
+    with scenarios {
+  contents = "\u{feff}nodes a b c d\nstation nodes station 7 +0300\n+00 - - 400 400\n06 299 +299 0299 0:silent\n012 300 300 300 300\n"
+  expected = """
+    nodes station 7 (300 cm): WARNING from +12h, possibly from +0h
+      +0h none, faulty: a b
+      +6h 299 cm (299 to 299)
+      +12h 300 cm (300 to 300)
+      peak at least 300 cm at +12h
+
+    Missed deadlines: a 1, b 1, d 1
+
+    """
+  with_tool(() => {
+    expect bulletin_from(contents) == CommandResult { exit_code: 1, stdout: expected }
+  })
+}

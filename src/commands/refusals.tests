@@ -78,6 +78,26 @@ test "a control character in a name never reaches the terminal" with scenarios {
   })
 }
 
+test "of several things that are wrong with a file, one is named" with scenarios {
+  (contents, error) = each(
+    (
+      "nodes a b\nstation Dover 300\n0 100 x\n# next\r6 400 400\n12 400 40",
+      "line 3: an entry must be whole centimeters, as in 210 or 210:late, or else -",
+    ),
+    (
+      "nodes a b\r\nstation Dover 300\r\n0 100 100\r\n6 400 x\r",
+      "line 4: the last line has no newline, so the file may be cut short",
+    ),
+    (
+      "nodes a b\nstation Dover 300\nnodes c d\nstation Deal 300\n0 100 100\n",
+      "line 2: the station has no hours",
+    ),
+  )
+  with_tool(() => {
+    expect bulletin_from(contents, each("", "--brief")) == refusal(error)
+  })
+}
+
 test "a brief has the full bulletin's errors" with scenarios {
   with_tool(() => {
     expect bulletin_from("nodes a b\n# no stations yet\n", "--brief")

@@ -28,6 +28,32 @@ test "a run shows what each node published, and the figure's rank" with scenario
   })
 }
 
+test "a figure that ties with several forecasts shows all of their ranks" with scenarios {
+  expected = """
+    7 nodes, 2 faulty (2 tolerated), 15 rounds
+
+    node  forecast  conduct    publishes
+       1         0  two-faced          -
+       2         0  silent             -  missed a deadline at 5 honest nodes
+       3       240  honest           205
+       4       195  honest           205
+       5       205  honest           205
+       6       205  honest           205
+       7       -10  honest           205
+
+    Figure:           205 cm, from every honest node
+    Rank:             3 to 4 of 5
+    Honest forecasts: -10 195 205 205 240
+    Honest median:    205 cm
+    Guaranteed:       195 to 205 cm (rank 2 to 4)
+
+    """
+  with_tool(() => {
+    expect run_command("run 0:two-faced 0:silent 240 195 205 205 -10")
+      == CommandResult { stdout: expected }
+  })
+}
+
 test "a run that has too many faults says what broke, and exits with 1" with scenarios {
   (nodes, verdict) = each(
     ("0:divisive 200 220", "none, since the honest nodes disagree\n"),
@@ -42,6 +68,26 @@ test "a run that has too many faults says what broke, and exits with 1" with sce
     expect result.exit_code == 1
     expect result.stdout.contains("A third or more are faulty, so nothing is guaranteed.\n")
     expect result.stdout.contains(verdict) and not result.stdout.contains("Guaranteed:")
+  })
+}
+
+test "a run with no figure has no rank, but still shows the honest forecasts" with scenarios {
+  expected = """
+    3 nodes, 1 faulty (0 tolerated), 7 rounds
+    A third or more are faulty, so nothing is guaranteed.
+
+    node  forecast  conduct   publishes
+       1         0  divisive          -
+       2       200  honest          200
+       3       220  honest          220
+
+    Figure:           none, since the honest nodes disagree
+    Honest forecasts: 200 220
+    Honest median:    200 cm
+
+    """
+  with_tool(() => {
+    expect run_command("run 0:divisive 200 220") == CommandResult { exit_code: 1, stdout: expected }
   })
 }
 
@@ -93,6 +139,35 @@ test "--rounds tells a tie-breaker from a range's ends, and an endorsed level fr
     """
   with_tool(() => {
     expect run_command("run --rounds 0:erratic 195 205 240 --seed 33").stdout.starts_with(rounds)
+  })
+}
+
+test "--rounds shows two honest nodes settling on the lower forecast" with scenarios {
+  expected = """
+    round  leader  they send     each then has       node 1      node 2
+        1          forecasts     an estimate         200         200
+        2          estimates     a range             200..200    200..200
+        3          ranges        a tie-breaker       200         200
+        4       1  votes         a level to endorse  200         200
+        5       1  endorsements  a level             200 locked  200 locked
+        6       1  a suggestion  a level to support  200         200
+        7       1  support       a level             200         200
+
+    2 nodes, 0 faulty (0 tolerated), 7 rounds
+
+    node  forecast  conduct  publishes
+       1       210  honest         200
+       2       200  honest         200
+
+    Figure:           200 cm, from every honest node
+    Rank:             1 of 2
+    Honest forecasts: 200 210
+    Honest median:    200 cm
+    Guaranteed:       200 to 210 cm (rank 1 to 2)
+
+    """
+  with_tool(() => {
+    expect run_command("run --rounds 210 200") == CommandResult { stdout: expected }
   })
 }
 
