@@ -1,3 +1,4 @@
+import ./sample_hours { at_level, hidden, high, lost, low }
 import ./sheet { parse }
 
 fn bulletin_of(stations: Str) -> Bulletin { from_sheet(parse("nodes a b c d\n{stations}"), 1) }
@@ -8,12 +9,6 @@ fn outlook_of(rows: [Str]) -> Outlook {
   for place, row in rows { text += "{6 * place} {row}\n" }
   bulletin_of(text).outlooks[0]
 }
-
-const low = "0:exaggerate 150 160 199"
-const at_level = "200 200 200 200"
-const high = "250 250 250 250"
-const hidden = "0:downplay 100 200 200"  // The figure is 100, though the honest median is 200.
-const lost = "- - 900 900"
 
 test "a station's status is the first that fits, from the first hour that does" {
   expect outlook_of([low, at_level, high]).status() == :warning(6)
