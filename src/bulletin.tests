@@ -1,3 +1,4 @@
+import ./generators { NodeCount, Stations, file_of }
 import ./sample_hours { at_level, hidden, high, lost, low }
 import ./sheet { parse }
 
@@ -48,4 +49,18 @@ test "missed deadlines count the hours with a figure and without, at every stati
     """)
   expect List.filled_by(4, id => bulletin.missed_hours(id)) == [3, 1, 0, 1]
   expect not bulletin.is_complete() and bulletin.outlooks[1].is_complete()
+}
+
+test "a node is counted for every hour that it's down, and none in which it's never late" (
+  node_count: NodeCount,
+  stations: Stations,
+  seed: Int,
+) {
+  bulletin = from_sheet(parse(file_of(node_count, stations)), seed)
+  hours = stations.flat_map(((_, rows)) => rows.map(row => row.entries(node_count)))
+  for id in 0..node_count {
+    silent = hours.count(entries => entries[id].conduct == :silent)
+    late = hours.count(entries => entries[id].conduct == :late)
+    expect silent <= bulletin.missed_hours(id) <= silent + late
+  }
 }

@@ -1,36 +1,11 @@
-// Compares the whole bulletin with one that's made by hand, as it used to be: by reading the report
-// of one run for each hour. It uses none of the bulletin's own helpers.
+// Checks the text of a bulletin against a model that reads the report of one run for each hour, and
+// a brief against a search of that text. Neither uses any of the bulletin's own helpers.
 import ./bulletin { from_sheet }
-import ./forecaster { Conduct, Forecaster }
+import ./forecaster { Forecaster }
+import ./generators { NodeCount, Row, Stations, file_of }
 import ./report
 import ./sheet { parse }
 import ./simulation { Scenario }
-
-// There are few levels, so that figures tie with each other and with the warning level.
-type Small = Int where -3 <= it <= 3
-type NodeCount = Int where 1 <= it <= 7
-type Faults = List<(u8, Conduct)> where it.size <= 3
-data Row { forecasts: [Small; 7], faults: Faults }
-type Rows = List<Row> where 1 <= it.size <= 4
-type Stations = List<(Small, Rows)> where 1 <= it.size <= 8
-
-fn Row.entries(self, node_count: NodeCount) -> List<Forecaster> {
-  var entries = @forecasts[..node_count].map(forecast => Forecaster { forecast })
-  for (seat, conduct) in @faults { entries[Int(seat) % node_count].conduct = conduct }
-  entries
-}
-
-fn file_of(node_count: NodeCount, stations: Stations) -> Text {
-  var text = "nodes {List.filled_by(node_count, id => "n{id}").join(" ")}\n"
-  for place, (warning_level, rows) in stations {
-    text += "station Pier {place} {warning_level}\n"
-    for at, row in rows {
-      text += "{3 * at} {row.entries(node_count).map(entry => "{entry}").join(" ")}\n"
-    }
-  }
-
-  text
-}
 
 // Returns the numbers before "cm" on the line that has this label.
 fn levels_on(label: Str, run: Str) -> List<Int> {
@@ -139,20 +114,6 @@ test "every hour before those that a heading names has a figure, and no honest f
       // This is the higher of two middle forecasts, so the lower one is below the level too.
       expect honest.map(entry => entry.forecast).sorted()[honest.size / 2] < warning_level
     }
-  }
-}
-
-test "a node is counted for every hour that it's down, and none in which it's never late" (
-  node_count: NodeCount,
-  stations: Stations,
-  seed: Int,
-) {
-  bulletin = from_sheet(parse(file_of(node_count, stations)), seed)
-  hours = stations.flat_map(((_, rows)) => rows.map(row => row.entries(node_count)))
-  for id in 0..node_count {
-    silent = hours.count(entries => entries[id].conduct == :silent)
-    late = hours.count(entries => entries[id].conduct == :late)
-    expect silent <= bulletin.missed_hours(id) <= silent + late
   }
 }
 

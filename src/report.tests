@@ -1,16 +1,16 @@
 // The proofs stop at the values that the report is given. These tests read its text back, and
 // check it against the rules as NOTES.md words them, with a model that shares none of its code.
-import ./forecaster { Conduct, Forecaster }
+import ./forecaster { Forecaster }
+import ./generators { Faults, Small }
 
-// There are few of these, so that forecasts tie, and they're spaced so that a figure can miss them.
-type Small = Int where -3 <= it <= 3
 type Forecasts = List<Small> where 1 <= it.size <= 8
-type Faults = List<(Conduct, u8)> where it.size <= 4
 
+// The forecasts are spaced out, so that a figure can fall between them.
 fn scenario_of(forecasts: Forecasts, faults: Faults, seed: Int) -> Scenario {
   var forecasters = forecasts.map(forecast => Forecaster { forecast: 10 * forecast })
-  for (conduct, seat) in faults {
-    forecasters.insert(Int(seat) % (forecasters.size + 1), Forecaster { forecast: 5, conduct })
+  for fault in faults {
+    faulty = Forecaster { forecast: 5, conduct: fault.conduct }
+    forecasters.insert(Int(fault.seat) % (forecasters.size + 1), faulty)
   }
 
   Scenario { forecasters, seed }
