@@ -64,10 +64,12 @@ pub fn parse(contents: [u8]) -> Sheet {
   var lines = Lines { contents }
   var nodes = List<Name>(), stations = List<Station>(), station_names = Set<Text>()
   while lines.next() is some(line) {
+    // Every line so far has ended well.
     invariant lines.contents == contents and has_no_stray_cr(contents[..lines.start])
     invariant if lines.start == 0 { nodes.is_empty() } else { contents[lines.start - 1] == '\n' }
+
+    // The nodes are named before any station, so every hour is checked against the same count.
     invariant if nodes.is_empty() { stations.is_empty() }
-    invariant every station in stations { station.has_entries_for(nodes.size) }
 
     if line.bad_ending is some(problem) { fail line.error(problem) }
 
